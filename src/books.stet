@@ -1,0 +1,10 @@
+// The amounts and entries that every report is made from.
+
+pub type Money = Decimal(2)
+
+// An account's number is only a label. It needn't be made of digits.
+pub type Number = Text where not it.is_empty(), "can't be blank"
+
+pub data Turnover { debits: Money = 0, credits: Money = 0 }
+
+pub data Entry { account: Number, amount: Turnover }
