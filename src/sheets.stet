@@ -1,0 +1,75 @@
+// Reads the CSV files that the books are kept in.
+import csv
+import ./books { Entry, Listing, Money, Number, Turnover }
+
+// A file that can't be used. The message says where and why.
+pub data BadSheet { message: Text }
+
+// A file's amounts, taken without their signs, may add up to this much. No subtotal is larger, and
+// no difference between two is over twice as large, so all of them fit in a Money.
+const max_volume: Money = 10_000_000_000_000_000
+
+data ChartRow { number: Number, name: Text }
+ChartRow is csv.Csv
+
+data EntryRow { account: Number, debit: Money?, credit: Money? }
+EntryRow is csv.Csv
+
+fn bad_line(line: Int, problem: Str) -> BadSheet { BadSheet { message: "line {line}: {problem}" } }
+
+// Passes each record to `handle`, with the line that it starts on.
+fn each_record<T: csv.Csv + Owned>(text: Str, handle: fn(T, Int) fails BadSheet) {
+  // Brazilian spreadsheets write 1,50 between semicolons, and Mexican ones 1.50 between commas.
+  separator = csv.guess_separator(text)
+  options = csv.RecordOptions {
+    trim_cells: true,
+    decimal_mark: if separator == ';' { :comma } else { :point },
+  }
+
+  {
+    var reader = csv.named_reader(text, separator)
+    for column in csv.column_names<T>() {
+      if not reader.names.has(column) { fail bad_line(1, "there's no column named {column}") }
+    }
+
+    while reader.next() {
+      if reader.row.all(cell => cell.is_blank()) { continue }
+      handle(reader.decode<T>(options), reader.line)
+    }
+  } catch e {
+    fail match e {
+      BadSheet(problem) => problem
+      csv.ParseError(problem) => BadSheet { message: "{problem}" }
+      csv.RecordError(problem) => BadSheet { message: "{problem}" }
+    }
+  }
+}
+
+pub fn read_chart(text: Str) -> List<Listing> {
+  var chart = List<Listing>(), numbers = Set<Text>()
+  each_record<ChartRow>(text, (row, line) => {
+    if numbers.has(row.number) { fail bad_line(line, "{row.number} is listed twice") }
+    numbers.add(row.number)
+    chart.push(Listing { number: row.number, name: row.name })
+  })
+
+  chart
+}
+
+pub fn read_entries(text: Str) -> List<Entry> {
+  var entries = List<Entry>(), room = max_volume
+  each_record<EntryRow>(text, (row, line) => {
+    amount = Turnover { debits: row.debit else 0, credits: row.credit else 0 }
+    for part in [amount.debits, amount.credits] {
+      if not -room <= part <= room {
+        fail bad_line(line, "the amounts add up to more than {max_volume.text().with_commas()}")
+      }
+
+      room -= part.abs()
+    }
+
+    entries.push(Entry { account: row.account, amount })
+  })
+
+  entries
+}
