@@ -1,7 +1,27 @@
 // Calls the vendor's old function, in legacy/subtotals.py. legacy.py answers the port.
 import glue
-import ./books { Entry, Money }
+import ./books { Entry, Listing, Money }
 
 pub port Legacy {
   subtotals(chart: [Text], entries: [Entry]) readonly -> Map<Text, Money> fails glue.LibraryError
+}
+
+pub data LegacyFailed { reason: Text }
+
+// Returns the old report's amount for each of the chart's rows.
+pub fn amounts(chart: [Listing], entries: [Entry]) -> List<Money> {
+  claim if succeeds { result.size == chart.size }
+
+  by_number = Legacy.subtotals(chart.map(listing => Text(listing.number)), entries) catch e {
+    fail LegacyFailed { reason: e.message }
+  }
+
+  var found = List<Money>()
+  for listing in chart {
+    amount = by_number.get(listing.number)
+      else fail LegacyFailed { reason: "it gave no amount for {listing.number}" }
+    found.push(amount)
+  }
+
+  found
 }
