@@ -9,6 +9,25 @@ pub type Side = debit | credit
 
 pub data Turnover { debits: Money = 0, credits: Money = 0 }
 
+pub fn Turnover.on(self, side: Side) -> Money {
+  match side {
+    :debit => @debits
+    :credit => @credits
+  }
+}
+
+pub fn Turnover.plus(self, other: Turnover) -> Turnover {
+  Turnover { debits: @debits + other.debits, credits: @credits + other.credits }
+}
+
+// The balance as it's shown on one side of the books, which is negative if it lies on the other.
+pub fn Turnover.balance(self, side: Side) -> Money {
+  match side {
+    :debit => @debits - @credits
+    :credit => @credits - @debits
+  }
+}
+
 pub data Entry { account: Number, amount: Turnover }
 
 // A row of a chart of accounts in the old package, which has nothing but numbers and names.

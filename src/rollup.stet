@@ -1,0 +1,99 @@
+// Adds up a tree, and moves the lines whose balances have reversed. Like shape.stet, it never sees
+// an account's number.
+import ./books { Money, Side, Turnover }
+import ./shape { Link, Node, Shape }
+
+// A row's own entries, its total with the lines under it, and the row that it's shown under. That
+// is none for a section, and for a row with no place.
+pub data Line { own: Turnover, total: Turnover, under: Size? }
+
+// Whether a row leaves its parent, which it can only do if the tree says where to.
+pub fn changes_sides(node: Node, total: Turnover) -> Bool {
+  claim result
+    == (node.when_reversed is not :nowhere and match node.side {
+      :debit => total.credits > total.debits
+      :credit => total.debits > total.credits
+    })
+
+  node.when_reversed is not :nowhere and total.balance(node.side) < 0
+}
+
+fn destination(node: Node, total: Turnover) -> Size? {
+  link = if changes_sides(node, total) { node.when_reversed } else { node.parent }
+  if link is :row(target) { target } else { none }
+}
+
+// The total of the lines that are shown directly under a row, or with none, under no row.
+pub spec fn total_under(lines: [Line], row: Size?, side: Side) -> Money {
+  lines.sum(line => if line.under == row { line.total.on(side) } else { 0 })
+}
+
+// Whether each line's total is its own entries plus the lines that are shown directly under it.
+pub spec fn adds_up(lines: [Line], side: Side) -> Bool {
+  every row, line in lines {
+    line.total.on(side) == line.own.on(side) + total_under(lines, row, side)
+  }
+}
+
+// Returns a line for each row, given each row's own entries.
+pub fn add_up(shape: Shape, own: [Turnover]) -> List<Line> {
+  require own.size == shape.nodes.size
+
+  claim result.size == own.size and every row, line in result { line.own == own[row] }
+
+  // **Counted once.** The lines that are under no other hold all that was entered.
+  claim every side: Side {
+    total_under(result, none, side) == own.sum(each => each.on(side))
+  }
+
+  // **Subtotals add up.**
+  claim every side: Side { adds_up(result, side) }
+
+  // **A line goes where its final balance says.**
+  claim every row, line in result {
+    line.under
+      == if shape.has_place(row) { destination(shape.nodes[row], line.total) } else { none }
+  }
+
+  var lines = own.map(amount => Line { own: amount, total: amount, under: none })
+
+  // Whatever may end up under a row comes later in the order, so its total is final by its turn.
+  for rank, row in reverse shape.order {
+    invariant lines.size == own.size and every at, line in lines { line.own == own[at] }
+    invariant every side: Side {
+      total_under(lines, none, side) == own.sum(each => each.on(side))
+    }
+
+    invariant every side: Side { adds_up(lines, side) }
+    invariant every at, line in lines {
+      line.under
+        == if shape.ranks[at] is some(turn) and turn >= rank {
+          destination(shape.nodes[at], line.total)
+        } else {
+          none
+        }
+    }
+
+    if destination(shape.nodes[row], lines[row].total) is some(target) {
+      attach(edit lines, row, target)
+    }
+  }
+
+  lines
+}
+
+fn attach(edit lines: List<Line>, row: Size, target: Size) {
+  proved require row < lines.size and target < lines.size and row != target
+  proved require lines[row].under is none and lines[target].under is none
+
+  claim every side: Side {
+    total_under(lines, none, side) == total_under(old lines, none, side)
+  }
+
+  claim every side: Side {
+    if adds_up(old lines, side) { adds_up(lines, side) }
+  }
+
+  lines[row].under = target
+  lines[target].total = lines[target].total.plus(lines[row].total)
+}
