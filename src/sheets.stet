@@ -1,6 +1,7 @@
 // Reads the CSV files that the books are kept in.
 import csv
 import ./books { Entry, Listing, Money, Number, Turnover }
+import ./tree { Account, Tree }
 
 // A file that can't be used. The message says where and why.
 pub data BadSheet { message: Text }
@@ -72,4 +73,16 @@ pub fn read_entries(text: Str) -> List<Entry> {
   })
 
   entries
+}
+
+pub fn read_tree(text: Str) -> Tree {
+  var accounts = List<Account>(), lines = List<Int>()
+  each_record<Account>(text, (account, line) => {
+    accounts.push(account)
+    lines.push(line)
+  })
+
+  Tree(accounts) catch e {
+    fail bad_line(lines[e.row], "{accounts[e.row].number} {e.conflict.message}")
+  }
 }

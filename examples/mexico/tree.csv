@@ -1,15 +1,15 @@
-number,name,parent,side,offset,when_reversed
-100,Activo,top,debit,,
-102,Bancos,100,debit,,
-102.1,Cuenta de cheques,102,debit,,202
-102.10,Cuenta de inversión,102,debit,,202
-150,Activo fijo,100,debit,,
-154,Equipo de transporte,150,debit,,
-171,Depreciación acumulada,150,credit,yes,
-200,Pasivo,top,credit,,
-202,Acreedores bancarios,200,credit,,
-300,Capital contable,top,credit,,
-400,Ingresos,top,credit,,
-401,Ventas,400,credit,,
-402,Devoluciones sobre ventas,400,debit,yes,
-600,Gastos,top,debit,,
+number,name,kind,parent,side,when_reversed
+100,Activo,section,,debit,
+102,Bancos,line,100,debit,
+102.1,Cuenta de cheques,line,102,debit,202
+102.10,Cuenta de inversión,line,102,debit,202
+150,Activo fijo,line,100,debit,
+154,Equipo de transporte,line,150,debit,
+171,Depreciación acumulada,offset,150,credit,
+200,Pasivo,section,,credit,
+202,Acreedores bancarios,line,200,credit,
+300,Capital contable,section,,credit,
+400,Ingresos,section,,credit,
+401,Ventas,line,400,credit,
+402,Devoluciones sobre ventas,offset,400,debit,
+600,Gastos,section,,debit,

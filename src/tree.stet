@@ -1,0 +1,132 @@
+// The declared account tree. This is where numbers are turned into positions, by equality alone.
+import csv
+import ./books { Number, Side }
+import ./shape { Link, Node, Shape }
+
+// A section is at the top of the report. A line holds its parent's side, and an offset the other.
+pub type Kind = section | line | offset
+
+pub data Account {
+  number: Number,
+  name: Text,
+  kind: Kind,
+  parent: Text?,
+  side: Side,
+  when_reversed: Text?,
+}
+
+pub Account is csv.Csv
+
+// The ways that a tree can contradict itself. An account with no place isn't one: it's flagged.
+pub table Conflict    | message: Str {
+  listed_twice        | "is listed twice"
+  section_with_parent | "is a section, so it can't have a parent"
+  line_on_other_side  | "isn't on its parent's side, so its kind has to be offset"
+  offset_on_same_side | "is an offset, so it can't be on its parent's side"
+  reverses_in_place   | "has to name a line of the other side in when_reversed"
+}
+
+pub data BadTree { row: Size, conflict: Conflict }
+
+pub type Tree {
+  pub readonly accounts: List<Account>,
+  pub readonly shape: Shape,
+  rows: Map<Text, Size>,
+}
+  claim is_index(@rows, @accounts)
+  claim @shape.nodes.size == @accounts.size
+  claim every row, account in @accounts { @shape.nodes[row] == node_of(account, @rows) }
+
+spec fn is_index(rows: Map<Text, Size>, accounts: [Account]) -> Bool {
+  (every row, account in accounts { rows.get(account.number) == row })
+    and every number, row in rows { row < accounts.size and accounts[row].number == number }
+}
+
+pub fn Tree.new(take accounts: List<Account>) -> Tree {
+  claim if succeeds { result.accounts == old accounts }
+
+  rows = index(accounts)
+  nodes = accounts.map(account => node_of(account, rows))
+  for row, account in accounts {
+    if conflict_of(account, nodes[row], nodes) is some(conflict) { fail BadTree { row, conflict } }
+  }
+
+  Tree { accounts, shape: Shape(nodes), rows }
+}
+
+pub fn Tree.find(self, number: Str) -> Size? {
+  claim if result is some(row) { row < @accounts.size }
+  claim every row, account in @accounts { (result == row) == (account.number == number) }
+
+  @rows.get(number)
+}
+
+fn index(accounts: [Account]) -> Map<Text, Size> {
+  claim if succeeds { is_index(result, accounts) }
+
+  var rows = Map<Text, Size>()
+  for row, account in accounts {
+    invariant is_index(rows, accounts[..row])
+
+    if rows.has(account.number) { fail BadTree { row, conflict: :listed_twice } }
+    rows[account.number] = row
+  }
+
+  rows
+}
+
+fn link_to(number: Text?, rows: Map<Text, Size>, if_blank: Link) -> Link {
+  some(named) = number else return if_blank
+  if rows.get(named) is some(row) { :row(row) } else { :broken }
+}
+
+// A blank parent is a broken link, so that forgetting one can't make a new section.
+fn node_of(account: Account, rows: Map<Text, Size>) -> Node {
+  Node {
+    side: account.side,
+    parent: link_to(
+      account.parent,
+      rows,
+      if account.kind is :section { :nowhere } else { :broken },
+    ),
+    when_reversed: link_to(account.when_reversed, rows, :nowhere),
+  }
+}
+
+fn conflict_of(account: Account, node: Node, nodes: [Node]) -> Conflict? {
+  if account.kind is :section and account.parent is not none { return :section_with_parent }
+
+  if node.parent is :row(parent) {
+    is_opposite = nodes[parent].side != node.side
+    if is_opposite and account.kind is :line { return :line_on_other_side }
+    if not is_opposite and account.kind is :offset { return :offset_on_same_side }
+  }
+
+  if node.when_reversed is :row(target) and nodes[target].side == node.side {
+    return :reverses_in_place
+  }
+
+  none
+}
+
+// Says what to mend so that a row has a place, or returns none if it has one.
+pub fn Tree.why_unplaced(self, row: Size) -> Text? {
+  require row < @accounts.size
+
+  claim (result is none) == @shape.has_place(row)
+
+  if @shape.has_place(row) { return none }
+  account = @accounts[row]
+  (column, named) = if @shape.nodes[row].parent.is_within(@shape.ranks, @shape.order.size) {
+    ("when_reversed", account.when_reversed)
+  } else {
+    ("parent", account.parent)
+  }
+
+  number = named else return "it has no {column}"
+  if @rows.has(number) {
+    "its {column}, {number}, has no place"
+  } else {
+    "its {column}, {number}, isn't in the tree"
+  }
+}
