@@ -20,6 +20,10 @@ pub fn Turnover.plus(self, other: Turnover) -> Turnover {
   Turnover { debits: @debits + other.debits, credits: @credits + other.credits }
 }
 
+pub fn total(amounts: [Turnover]) -> Turnover {
+  Turnover { debits: amounts.sum(each => each.debits), credits: amounts.sum(each => each.credits) }
+}
+
 // The balance as it's shown on one side of the books, which is negative if it lies on the other.
 pub fn Turnover.balance(self, side: Side) -> Money {
   match side {

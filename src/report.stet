@@ -1,0 +1,114 @@
+// Posts the entries to a tree, and finds what has no place in it.
+import ./books { Entry, Money, Side, Turnover }
+import ./rollup { Line }
+import ./tree { Tree }
+
+// An account that has no place in the report.
+pub data Flag { number: Text, name: Text, amount: Turnover, reason: Text }
+
+// `lines` has one for each of the tree's rows.
+pub data Report { lines: List<Line>, flags: List<Flag>, grand_total: Turnover }
+
+// Each account's own entries, by its row, or by its number if the tree doesn't list it.
+data Posted { own: List<Turnover>, unlisted: Map<Text, Turnover> }
+
+spec fn entered(entries: [Entry], number: Str, side: Side) -> Money {
+  entries.sum(entry => if entry.account == number { entry.amount.on(side) } else { 0 })
+}
+
+pub fn Report.new(tree: Tree, entries: [Entry]) -> Report {
+  // **Every entry counts exactly once in the grand total.**
+  claim every side: Side {
+    result.grand_total.on(side) == entries.sum(entry => entry.amount.on(side))
+  }
+
+  // **Every line holds its own account's entries, plus the lines under it.**
+  claim result.lines.size == tree.accounts.size
+  claim every side: Side {
+    every row, account in tree.accounts {
+      result.lines[row].own.on(side) == entered(entries, account.number, side)
+    }
+  }
+
+  claim every side: Side { rollup.adds_up(result.lines, side) }
+
+  // **No account is silently left out,** whether the tree names it or only an entry does.
+  claim every row, account in tree.accounts {
+    tree.shape.has_place(row) or result.flags.any(flag => flag.number == account.number)
+  }
+
+  claim every entry in entries {
+    tree.find(entry.account) is not none or result.flags.any(flag => flag.number == entry.account)
+  }
+
+  posted = post(tree, entries)
+  lines = rollup.add_up(tree.shape, posted.own)
+  Report { flags: flags_of(tree, posted), grand_total: grand_total(lines, posted.unlisted), lines }
+}
+
+fn post(tree: Tree, entries: [Entry]) -> Posted {
+  claim result.is_for(tree, entries)
+
+  var posted = Posted { own: List.filled(tree.accounts.size, Turnover {}), unlisted: Map() }
+  for at, entry in entries {
+    invariant posted.is_for(tree, entries[..at])
+
+    if tree.find(entry.account) is some(row) {
+      posted.own[row] = posted.own[row].plus(entry.amount)
+    } else {
+      edit amount = posted.unlisted.get_or_insert(entry.account, Turnover {})
+      amount = amount.plus(entry.amount)
+    }
+  }
+
+  posted
+}
+
+spec fn Posted.is_for(self, tree: Tree, entries: [Entry]) -> Bool {
+  @own.size == tree.accounts.size
+    and (every entry in entries {
+      tree.find(entry.account) is not none or @unlisted.has(entry.account)
+    })
+    and (every side: Side {
+      @own.sum(each => each.on(side)) + @unlisted.values().sum(each => each.on(side))
+        == entries.sum(entry => entry.amount.on(side))
+    })
+    and every side: Side {
+      every row, account in tree.accounts {
+        @own[row].on(side) == entered(entries, account.number, side)
+      }
+    }
+}
+
+fn flags_of(tree: Tree, posted: Posted) -> List<Flag> {
+  require posted.own.size == tree.accounts.size
+
+  claim every row, account in tree.accounts {
+    tree.shape.has_place(row) or result.any(flag => flag.number == account.number)
+  }
+
+  claim every number, _ in posted.unlisted { result.any(flag => flag.number == number) }
+
+  var flags = List<Flag>()
+  for row, account in tree.accounts {
+    reason = tree.why_unplaced(row) else continue
+    flags.push(Flag { number: account.number, name: account.name, amount: posted.own[row], reason })
+  }
+
+  for number, amount in posted.unlisted {
+    flags.push(Flag { number, name: "", amount, reason: "it isn't in the tree" })
+  }
+
+  flags
+}
+
+// This adds up the sections and the accounts with no place, as a reader would, and not the entries.
+fn grand_total(lines: [Line], unlisted: Map<Text, Turnover>) -> Turnover {
+  claim every side: Side {
+    result.on(side)
+      == rollup.total_under(lines, none, side) + unlisted.values().sum(each => each.on(side))
+  }
+
+  books.total(lines.filter(line => line.under is none).map(line => line.total))
+    .plus(books.total(unlisted.values()))
+}
