@@ -4,13 +4,15 @@ import io
 import system
 import ./layout
 import ./legacy
+import ./report { Report }
 import ./sheets
 
 // Adds up account totals by a declared tree, and compares them with the old prefix-based ones.
 data Options { command: Command }
 
 type Command =
-  | old(chart: cli.File, entries: cli.File)  // print the old Python function's subtotals
+  | report(tree: cli.File, entries: cli.File)  // print the totals by a declared tree
+  | old(chart: cli.File, entries: cli.File)    // print the old Python function's subtotals
 
 Options is cli.Cli { command as "COMMAND" }
 
@@ -21,14 +23,27 @@ fn load<T: Owned>(file: cli.File, parse: fn(Str) -> T fails sheets.BadSheet) -> 
   parse(text) catch e { fail BadInput { message: "{file}: {e.message}" } }
 }
 
-fn run(command: Command) -> Text {
+// What to print, and what in it needs someone's attention.
+data Outcome { output: Text, warnings: List<Text> = [] }
+
+fn run(command: Command) -> Outcome {
   match command {
+    :report(tree_file, entries_file) => {
+      tree = load(tree_file, sheets.read_tree)
+      report = Report(tree, load(entries_file, sheets.read_entries))
+      Outcome { output: layout.new_report(tree, report), warnings: flag_warnings(report) }
+    }
     :old(chart_file, entries_file) => {
       chart = load(chart_file, sheets.read_chart)
       entries = load(entries_file, sheets.read_entries)
-      layout.old_report(chart, legacy.amounts(chart, entries))
+      Outcome { output: layout.old_report(chart, legacy.amounts(chart, entries)) }
     }
   }
+}
+
+fn flag_warnings(report: Report) -> List<Text> {
+  if report.flags.is_empty() { return [] }
+  ["the report has no place for {report.flags.size.with_noun("account", "accounts")}"]
 }
 
 fn complain(exit_code: u8, message: Str) -> u8 {
@@ -37,13 +52,13 @@ fn complain(exit_code: u8, message: Str) -> u8 {
 
 fn main() -> u8 {
   options = cli.read<Options>("totals") catch e { return cli.report(e) }
-  output = run(options.command) catch e {
+  outcome = run(options.command) catch e {
     return match e {
       BadInput(problem) => complain(2, problem.message)
       legacy.LegacyFailed(problem) => complain(3, "the old function failed: {problem.reason}")
     }
   }
 
-  io.write_stdout(output) catch e { return complain(3, "the output is incomplete: {e}") }
-  0
+  io.write_stdout(outcome.output) catch e { return complain(3, "the output is incomplete: {e}") }
+  if outcome.warnings.is_empty() { 0 } else { complain(1, outcome.warnings.join(", and ")) }
 }

@@ -1,5 +1,5 @@
 // These tests run the real main, and the real Python, on a simulated machine.
-import server/scenarios { CommandResult, run_command, write_file }
+import server/scenarios { CommandResult, read_file, run_command, write_file }
 
 const examples: [(Str, [u8])] = embed "../examples/"
 
@@ -28,5 +28,42 @@ test "a file that can't be used is named, and nothing is printed" with scenarios
       exit_code: 2,
       stderr: "totals: brazil/chart.csv: line 1: there's no column named account\n",
     }
+  })
+}
+
+test "report shows offsets, a line that changed sides and an account with no place" with scenarios {
+  with_examples(() => {
+    result = run_command("report mexico/tree.csv mexico/entries.csv")
+    expect result.exit_code == 1
+    expect result.stderr == "totals: the report has no place for 1 account\n"
+    expect result.stdout == """
+      Number  Account                          Debits     Credits     Balance
+      100     Activo                       335,000.50    8,000.00  327,000.50  debit
+      102       Bancos                      95,000.50    3,000.00   92,000.50
+      102.10      Cuenta de inversión       95,000.50    3,000.00   92,000.50
+      150       Activo fijo                240,000.00    5,000.00  235,000.00
+      154         Equipo de transporte     240,000.00        0.00  240,000.00
+      171         Depreciación acumulada         0.00    5,000.00   -5,000.00  offset
+      200     Pasivo                       200,000.00  240,750.00   40,750.00  credit
+      202       Acreedores bancarios       200,000.00  240,750.00   40,750.00
+      102.1       Cuenta de cheques        200,000.00  240,750.00   40,750.00  changed sides, from 102
+      300     Capital contable                   0.00  200,000.00  200,000.00  credit
+      400     Ingresos                       3,000.00   95,000.50   92,000.50  credit
+      401       Ventas                           0.00   95,000.50   95,000.50
+      402       Devoluciones sobre ventas    3,000.00        0.00   -3,000.00  offset
+      600     Gastos                         5,000.00        0.00    5,000.00  debit
+      899                                      750.00        0.00              NO PLACE: it isn't in the tree
+              Grand total                  543,750.50  543,750.50
+
+      """
+  })
+}
+
+test "report succeeds once every account has a place" with scenarios {
+  with_examples(() => {
+    tree = read_file("mexico/tree.csv") else panic("it's an example")
+    write_file("tree", tree + "899,Por aclarar,line,600,debit,\n")
+    result = run_command("report tree mexico/entries.csv")
+    expect result.exit_code == 0 and result.stderr == "" and result.stdout.contains("5,750.00")
   })
 }

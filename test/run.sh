@@ -18,3 +18,4 @@ expect() {
 expect 0 usage --help
 expect 2 'no such file or folder' old missing missing
 expect 0 '^1  *Ativo  *108,650.75$' old "$examples/brazil/chart.csv" "$examples/brazil/entries.csv"
+expect 1 '^899 .*NO PLACE' report "$examples/mexico/tree.csv" "$examples/mexico/entries.csv"
