@@ -1,0 +1,54 @@
+// Small generated books, in which links and entries often name the same account.
+import ./books { Entry, Money, Side, Turnover }
+import ./tree { Account, Tree }
+
+// The tree lists as many of these accounts as it has rows, so a link or an entry can miss it.
+pub type Id = Int where 0 <= it <= 7
+pub type Amount = Int where -3 <= it <= 9
+pub data Row { is_section: Bool, parent: Id, side: Side, when_reversed: Id? }
+pub type Rows = List<Row> where it.size <= 7
+pub data Posting { account: Id, debit: Amount, credit: Amount }
+
+// Each numbering has a number for every Id.
+pub table Numbering | numbers: Str {
+  brazilian         | "1 2 1.1 1.1.01 2.1 1.2 3 1.1.02"
+  mexican           | "100 200 102.1 102.10 400 102 102.100 401"
+  reordered         | "401 102.100 102 400 102.10 102.1 200 100"
+  words             | "caja banco b ba año top - 0"
+}
+
+pub fn Numbering.number(self, id: Int) -> Text {
+  @numbers.words().get(id) else panic("there's a number for every Id")
+}
+
+// The first row is always a section, so that most trees have some lines with a place. Each kind is
+// chosen to fit the sides, and a when_reversed that would be refused is left blank.
+pub fn tree(rows: [Row], numbering: Numbering) -> Tree {
+  var accounts = List<Account>()
+  for id, row in rows {
+    is_section = id == 0 or row.is_section
+    is_offset = rows.get(row.parent) is some(parent) and parent.side != row.side
+    can_reverse = row.when_reversed is some(target) and rows.get(target)?.side != row.side
+    accounts.push(Account {
+      number: numbering.number(id),
+      name: "Account {id}",
+      kind: if is_section { :section } else if is_offset { :offset } else { :line },
+      parent: if is_section { none } else { numbering.number(row.parent) },
+      side: row.side,
+      when_reversed: if can_reverse {
+        row.when_reversed.map(to => numbering.number(to))
+      } else {
+        none
+      },
+    })
+  }
+
+  Tree(accounts)
+}
+
+pub fn entries(postings: [Posting], numbering: Numbering) -> List<Entry> {
+  postings.map(posting => Entry {
+    account: numbering.number(posting.account),
+    amount: Turnover { debits: Money(posting.debit), credits: Money(posting.credit) },
+  })
+}
