@@ -4,6 +4,7 @@ import io
 import system
 import ./layout
 import ./legacy
+import ./prefixes
 import ./report { Report }
 import ./sheets
 
@@ -12,6 +13,7 @@ data Options { command: Command }
 
 type Command =
   | report(tree: cli.File, entries: cli.File)  // print the totals by a declared tree
+  | derive(chart: cli.File)                    // print the tree that the old numbering implies
   | old(chart: cli.File, entries: cli.File)    // print the old Python function's subtotals
 
 Options is cli.Cli { command as "COMMAND" }
@@ -32,6 +34,10 @@ fn run(command: Command) -> Outcome {
       tree = load(tree_file, sheets.read_tree)
       report = Report(tree, load(entries_file, sheets.read_entries))
       Outcome { output: layout.new_report(tree, report), warnings: flag_warnings(report) }
+    }
+    :derive(chart_file) => {
+      tree = prefixes.derive(load(chart_file, sheets.read_chart))
+      Outcome { output: sheets.write_tree(tree) }
     }
     :old(chart_file, entries_file) => {
       chart = load(chart_file, sheets.read_chart)

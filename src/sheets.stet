@@ -1,4 +1,4 @@
-// Reads the CSV files that the books are kept in.
+// Reads and writes the CSV files that the books are kept in.
 import csv
 import ./books { Entry, Listing, Money, Number, Turnover }
 import ./tree { Account, Tree }
@@ -85,4 +85,14 @@ pub fn read_tree(text: Str) -> Tree {
   Tree(accounts) catch e {
     fail bad_line(lines[e.row], "{accounts[e.row].number} {e.conflict.message}")
   }
+}
+
+pub fn write_tree(tree: Tree) -> Text {
+  var sheet = csv.Writer.for_programs(',', line_ending: :lf)
+  sheet.write_header<Account>()
+  for account in tree.accounts {
+    sheet.write_record(account) catch _ { panic("every field of an Account fits in a cell") }
+  }
+
+  sheet.take_text()
 }
