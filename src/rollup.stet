@@ -1,7 +1,7 @@
 // Adds up a tree, and moves the lines whose balances have reversed. Like shape.stet, it never sees
 // an account's number.
 import ./books { Money, Side, Turnover }
-import ./shape { Link, Node, Shape }
+import ./shape { Node, Shape }
 
 // A row's own entries, its total with the lines under it, and the row that it's shown under. That
 // is none for a section, and for a row with no place.
@@ -20,7 +20,7 @@ pub fn changes_sides(node: Node, total: Turnover) -> Bool {
 
 fn destination(node: Node, total: Turnover) -> Size? {
   link = if changes_sides(node, total) { node.when_reversed } else { node.parent }
-  if link is :row(target) { target } else { none }
+  link.target()
 }
 
 // The total of the lines that are shown directly under a row, or with none, under no row.

@@ -23,6 +23,10 @@ pub type Shape {
     }
   }
 
+pub fn Link.target(self) -> Size? {
+  if self is :row(target) { target } else { none }
+}
+
 // Whether a link leads to no row, or to one of the first `count` that were placed.
 pub fn Link.is_within(self, ranks: [Size?], count: Int) -> Bool {
   match self {

@@ -1,6 +1,6 @@
 // The declared account tree. This is where numbers are turned into positions, by equality alone.
 import csv
-import ./books { Number, Side }
+import ./books { Listing, Number, Side }
 import ./shape { Link, Node, Shape }
 
 // A section is at the top of the report. A line holds its parent's side, and an offset the other.
@@ -59,6 +59,11 @@ pub fn Tree.find(self, number: Str) -> Size? {
   claim every row, account in @accounts { (result == row) == (account.number == number) }
 
   @rows.get(number)
+}
+
+// All that the old function knows of these accounts.
+pub fn Tree.chart(self) -> List<Listing> {
+  @accounts.map(account => Listing { number: account.number, name: account.name })
 }
 
 fn index(accounts: [Account]) -> Map<Text, Size> {
