@@ -2,6 +2,10 @@
 
 pub type Money = Decimal(2)
 
+// The entries' amounts, taken without their signs, may add up to this much. No subtotal is larger,
+// and tracing a difference needs only a few times as much, so all of them fit in a Money.
+pub const max_volume: Money = 10_000_000_000_000_000
+
 // An account's number is only a label. It needn't be made of digits.
 pub type Number = Text where not it.is_empty(), "can't be blank"
 

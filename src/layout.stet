@@ -1,6 +1,8 @@
 // Lays out what the commands print.
+import printf
 import unicode
 import ./books { Listing, Money, Turnover }
+import ./differences { Cause, Difference, Move }
 import ./outline
 import ./report { Report }
 import ./rollup
@@ -55,4 +57,45 @@ fn note_on(account: Account, has_moved: Bool) -> Text {
     :line => ""
     :offset => "offset"
   }
+}
+
+pub fn comparison(tree: Tree, report: Report, found: [Difference]) -> Text {
+  var text = if found.is_empty() { "" } else { difference_table(tree, found) + "\n" }
+  for flag in report.flags {
+    text += printf.replace_control_chars("NO PLACE for {flag.number}: {flag.reason}") + "\n"
+  }
+
+  count = tree.accounts.size
+  text + "Lines that match the old report: {count - found.size} of {count}\n"
+}
+
+fn difference_table(tree: Tree, found: [Difference]) -> Text {
+  var rows: List<List<Text>> = [["Number", "Account, and why it differs", "Old", "New", "Change"]]
+  for difference in found {
+    account = tree.accounts[difference.row]
+    after = if difference.after is some(amount) { figure(amount) } else { "no place" }
+    rows.push([account.number, account.name, figure(difference.before), after])
+    for step in difference.steps {
+      rows.push(["", "  {explain(step.cause)}", "", "", figure(step.effect)])
+    }
+  }
+
+  unicode.format_table(rows, [:left, :left, :right, :right, :right])
+}
+
+fn explain(cause: Cause) -> Text {
+  match cause {
+    :account(number, move) => "{number} {describe(move)}"
+    :shown_as(side) => "now shown on the {side.name} side"
+    :line_unplaced => "this line has no place"
+    :unexplained => "UNEXPLAINED by the old numbering"
+  }
+}
+
+table describe(move: Move) -> Str {
+  :declared_here      => "belongs here, by the tree"
+  :declared_elsewhere => "only shares the prefix"
+  :reversed_in        => "came here by changing sides"
+  :reversed_out       => "left by changing sides"
+  :unplaced           => "has no place"
 }

@@ -1,6 +1,6 @@
 // Calls the vendor's old function, in legacy/subtotals.py. legacy.py answers the port.
 import glue
-import ./books { Entry, Listing, Money }
+import ./books { Entry, Listing, Money, max_volume }
 
 pub port Legacy {
   subtotals(chart: [Text], entries: [Entry]) readonly -> Map<Text, Money> fails glue.LibraryError
@@ -20,6 +20,10 @@ pub fn amounts(chart: [Listing], entries: [Entry]) -> List<Money> {
   for listing in chart {
     amount = by_number.get(listing.number)
       else fail LegacyFailed { reason: "it gave no amount for {listing.number}" }
+    if not -max_volume <= amount <= max_volume {
+      fail LegacyFailed { reason: "its amount for {listing.number} is more than was entered" }
+    }
+
     found.push(amount)
   }
 

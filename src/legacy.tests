@@ -31,3 +31,10 @@ test "a line that the function leaves out isn't taken for zero" {
     reason: "it gave no amount for 1",
   }
 }
+
+test "an amount that no entries could add up to is refused" {
+  Legacy.subtotals.answer_next(Map.of_pairs([(Text("1"), max_volume * -9)]))
+  expect amounts([Listing { number: "1", name: "Ativo" }], []) fails LegacyFailed {
+    reason: "its amount for 1 is more than was entered",
+  }
+}

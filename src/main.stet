@@ -2,19 +2,24 @@
 import cli
 import io
 import system
+import ./books { Entry }
+import ./differences
 import ./layout
 import ./legacy
 import ./prefixes
 import ./report { Report }
 import ./sheets
+import ./tree { Tree }
 
 // Adds up account totals by a declared tree, and compares them with the old prefix-based ones.
 data Options { command: Command }
 
 type Command =
-  | report(tree: cli.File, entries: cli.File)  // print the totals by a declared tree
-  | derive(chart: cli.File)                    // print the tree that the old numbering implies
-  | old(chart: cli.File, entries: cli.File)    // print the old Python function's subtotals
+  | report(tree: cli.File, entries: cli.File)   // print the totals by a declared tree
+  | derive(chart: cli.File)                     // print the tree that the old numbering implies
+  | check(chart: cli.File, entries: cli.File)   // test that the derived tree gives the old amounts
+  | compare(tree: cli.File, entries: cli.File)  // trace each difference from the old amounts
+  | old(chart: cli.File, entries: cli.File)     // print the old Python function's subtotals
 
 Options is cli.Cli { command as "COMMAND" }
 
@@ -39,12 +44,31 @@ fn run(command: Command) -> Outcome {
       tree = prefixes.derive(load(chart_file, sheets.read_chart))
       Outcome { output: sheets.write_tree(tree) }
     }
+    :check(chart_file, entries_file) => {
+      tree = prefixes.derive(load(chart_file, sheets.read_chart))
+      compare(tree, load(entries_file, sheets.read_entries))
+    }
+    :compare(tree_file, entries_file) => {
+      tree = load(tree_file, sheets.read_tree)
+      compare(tree, load(entries_file, sheets.read_entries))
+    }
     :old(chart_file, entries_file) => {
       chart = load(chart_file, sheets.read_chart)
       entries = load(entries_file, sheets.read_entries)
       Outcome { output: layout.old_report(chart, legacy.amounts(chart, entries)) }
     }
   }
+}
+
+fn compare(tree: Tree, entries: [Entry]) -> Outcome {
+  report = Report(tree, entries)
+  found = differences.find(tree, report, legacy.amounts(tree.chart(), entries))
+  var warnings = flag_warnings(report)
+  if not found.is_empty() {
+    warnings.push("{found.size.with_noun("line differs", "lines differ")} from the old report")
+  }
+
+  Outcome { output: layout.comparison(tree, report, found), warnings }
 }
 
 fn flag_warnings(report: Report) -> List<Text> {

@@ -78,3 +78,67 @@ test "derive prints a tree that report accepts" with scenarios {
     expect result.exit_code == 0 and result.stdout.contains(" 108,650.75  debit\n")
   })
 }
+
+test "check finds that the Brazilian report matches" with scenarios {
+  with_examples(() => {
+    expect run_command("check brazil/chart.csv brazil/entries.csv")
+      == CommandResult { stdout: "Lines that match the old report: 19 of 19\n" }
+  })
+}
+
+test "check flags an entry that the old function drops, though every line matches" with scenarios {
+  with_examples(() => {
+    write_file("entries", "account,debit,credit\n9.1,5,\n")
+    expect run_command("check brazil/chart.csv entries") == CommandResult {
+      exit_code: 1,
+      stdout: "NO PLACE for 9.1: it isn't in the tree\nLines that match the old report: 19 of 19\n",
+      stderr: "totals: the report has no place for 1 account\n",
+    }
+  })
+}
+
+test "compare traces each difference in the Mexican report" with scenarios {
+  with_examples(() => {
+    result = run_command("compare mexico/tree.csv mexico/entries.csv")
+    expect result.exit_code == 1 and result.stderr.ends_with("9 lines differ from the old report\n")
+    expect result.stdout == """
+      Number  Account, and why it differs                 Old         New       Change
+      100     Activo                                     0.00  327,000.50
+                102.10 belongs here, by the tree                             92,000.50
+                154 belongs here, by the tree                               240,000.00
+                171 belongs here, by the tree                                -5,000.00
+      102     Bancos                                51,250.50   92,000.50
+                102.1 left by changing sides                                 40,750.00
+      102.1   Cuenta de cheques                     51,250.50   40,750.00
+                now shown on the credit side                               -102,501.00
+                102.10 only shares the prefix                                92,000.50
+      150     Activo fijo                                0.00  235,000.00
+                154 belongs here, by the tree                               240,000.00
+                171 belongs here, by the tree                                -5,000.00
+      200     Pasivo                                     0.00   40,750.00
+                102.1 came here by changing sides                            40,750.00
+      202     Acreedores bancarios                       0.00   40,750.00
+                102.1 came here by changing sides                            40,750.00
+      400     Ingresos                                   0.00   92,000.50
+                401 belongs here, by the tree                                95,000.50
+                402 belongs here, by the tree                                -3,000.00
+      401     Ventas                               -95,000.50   95,000.50
+                now shown on the credit side                                190,001.00
+      402     Devoluciones sobre ventas              3,000.00   -3,000.00
+                now shown on the credit side                                 -6,000.00
+
+      NO PLACE for 899: it isn't in the tree
+      Lines that match the old report: 5 of 14
+
+      """
+  })
+}
+
+test "the largest amounts can be reported and traced" with scenarios {
+  with_examples(() => {
+    write_file("entries", "account,debit,credit\n102.10,,10000000000000000\n")
+    expect run_command("report mexico/tree.csv entries").exit_code == 0
+    expect run_command("compare mexico/tree.csv entries").stdout
+      .contains(" 20,000,000,000,000,000.00")
+  })
+}

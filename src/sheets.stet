@@ -1,14 +1,10 @@
 // Reads and writes the CSV files that the books are kept in.
 import csv
-import ./books { Entry, Listing, Money, Number, Turnover }
+import ./books { Entry, Listing, Money, Number, Turnover, max_volume }
 import ./tree { Account, Tree }
 
 // A file that can't be used. The message says where and why.
 pub data BadSheet { message: Text }
-
-// A file's amounts, taken without their signs, may add up to this much. No subtotal is larger, and
-// no difference between two is over twice as large, so all of them fit in a Money.
-const max_volume: Money = 10_000_000_000_000_000
 
 data ChartRow { number: Number, name: Text }
 ChartRow is csv.Csv

@@ -19,3 +19,5 @@ expect 0 usage --help
 expect 2 'no such file or folder' old missing missing
 expect 0 '^1  *Ativo  *108,650.75$' old "$examples/brazil/chart.csv" "$examples/brazil/entries.csv"
 expect 1 '^899 .*NO PLACE' report "$examples/mexico/tree.csv" "$examples/mexico/entries.csv"
+expect 0 '19 of 19' check "$examples/brazil/chart.csv" "$examples/brazil/entries.csv"
+expect 1 '5 of 14' compare "$examples/mexico/tree.csv" "$examples/mexico/entries.csv"
