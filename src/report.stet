@@ -1,7 +1,7 @@
 // Posts the entries to a tree, and finds what has no place in it.
 import ./books { Entry, Money, Side, Turnover }
 import ./rollup { Line }
-import ./tree { Tree }
+import ./tree { Tree, is_renumbered, is_same_link, renumbering_keeps_shape }
 
 // An account that has no place in the report.
 pub data Flag { number: Text, name: Text, amount: Turnover, reason: Text }
@@ -32,6 +32,8 @@ pub fn Report.new(tree: Tree, entries: [Entry]) -> Report {
 
   claim every side: Side { rollup.adds_up(result.lines, side) }
 
+  claim result.lines == rollup.add_up(tree.shape, result.lines.map(line => line.own))
+
   // **No account is silently left out,** whether the tree names it or only an entry does.
   claim every row, account in tree.accounts {
     tree.shape.has_place(row) or result.flags.any(flag => flag.number == account.number)
@@ -41,9 +43,42 @@ pub fn Report.new(tree: Tree, entries: [Entry]) -> Report {
     tree.find(entry.account) is not none or result.flags.any(flag => flag.number == entry.account)
   }
 
+  claim every flag in result.flags {
+    every side: Side { flag.amount.on(side) == entered(entries, flag.number, side) }
+  }
+
   posted = post(tree, entries)
   lines = rollup.add_up(tree.shape, posted.own)
   Report { flags: flags_of(tree, posted), grand_total: grand_total(lines, posted.unlisted), lines }
+}
+
+// **Renumbering accounts without changing the tree never changes an amount.**
+pub proof fn renumbering_keeps_amounts(a: Tree, in_a: [Entry], b: Tree, in_b: [Entry]) {
+  require is_renumbered(a.accounts, b.accounts) and in_a.size == in_b.size
+  require every at in 0..in_a.size {
+    in_a[at].amount == in_b[at].amount
+      and is_same_link(a.accounts, in_a[at].account, b.accounts, in_b[at].account)
+  }
+
+  claim if Report(a, in_a) returns first and Report(b, in_b) returns second {
+    first.lines == second.lines and first.grand_total == second.grand_total
+  }
+
+  renumbering_keeps_shape(a, b)
+  prove every side: Side {
+    every row in 0..a.accounts.size {
+      entered(in_a, a.accounts[row].number, side) == entered(in_b, b.accounts[row].number, side)
+    }
+  }
+
+  if Report(a, in_a) returns first and Report(b, in_b) returns second {
+    prove every row in 0..a.accounts.size {
+      first.lines[row].own.on(:debit) == second.lines[row].own.on(:debit)
+        and first.lines[row].own.on(:credit) == second.lines[row].own.on(:credit)
+    }
+
+    prove first.lines.map(line => line.own) == second.lines.map(line => line.own)
+  }
 }
 
 fn post(tree: Tree, entries: [Entry]) -> Posted {
@@ -73,6 +108,11 @@ spec fn Posted.is_for(self, tree: Tree, entries: [Entry]) -> Bool {
       @own.sum(each => each.on(side)) + @unlisted.values().sum(each => each.on(side))
         == entries.sum(entry => entry.amount.on(side))
     })
+    and (every side: Side {
+      every number, amount in @unlisted {
+        tree.find(number) is none and amount.on(side) == entered(entries, number, side)
+      }
+    })
     and every side: Side {
       every row, account in tree.accounts {
         @own[row].on(side) == entered(entries, account.number, side)
@@ -88,6 +128,11 @@ fn flags_of(tree: Tree, posted: Posted) -> List<Flag> {
   }
 
   claim every number, _ in posted.unlisted { result.any(flag => flag.number == number) }
+
+  claim every flag in result {
+    posted.unlisted.get(flag.number) == flag.amount
+      or (tree.find(flag.number) is some(row) and posted.own[row] == flag.amount)
+  }
 
   var flags = List<Flag>()
   for row, account in tree.accounts {
