@@ -11,6 +11,10 @@ pub type Number = Text where not it.is_empty(), "can't be blank"
 
 pub type Side = debit | credit
 
+pub fn Side.opposite(self) -> Side {
+  if self is :debit { :credit } else { :debit }
+}
+
 pub data Turnover { debits: Money = 0, credits: Money = 0 }
 
 pub fn Turnover.on(self, side: Side) -> Money {

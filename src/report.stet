@@ -1,7 +1,7 @@
 // Posts the entries to a tree, and finds what has no place in it.
 import ./books { Entry, Money, Side, Turnover }
 import ./rollup { Line }
-import ./tree { Tree, is_renumbered, is_same_link, renumbering_keeps_shape }
+import ./tree { Account, Tree, is_renumbered, is_same_link, renumbering_keeps_shape }
 
 // An account that has no place in the report.
 pub data Flag { number: Text, name: Text, amount: Turnover, reason: Text }
@@ -14,6 +14,20 @@ data Posted { own: List<Turnover>, unlisted: Map<Text, Turnover> }
 
 spec fn entered(entries: [Entry], number: Str, side: Side) -> Money {
   entries.sum(entry => if entry.account == number { entry.amount.on(side) } else { 0 })
+}
+
+// The number of the line that an account with this total has to be shown under.
+spec fn home_of(account: Account, total: Turnover) -> Text? {
+  is_reversed = match account.side {
+    :debit => total.credits > total.debits
+    :credit => total.debits > total.credits
+  }
+
+  if is_reversed and account.when_reversed is not none {
+    account.when_reversed
+  } else {
+    account.parent
+  }
 }
 
 pub fn Report.new(tree: Tree, entries: [Entry]) -> Report {
@@ -33,6 +47,24 @@ pub fn Report.new(tree: Tree, entries: [Entry]) -> Report {
   claim every side: Side { rollup.adds_up(result.lines, side) }
 
   claim result.lines == rollup.add_up(tree.shape, result.lines.map(line => line.own))
+
+  // **A line is under its declared parent, unless its balance has sent it to the other side.**
+  claim every row, line in result.lines {
+    if tree.shape.has_place(row) {
+      every other, account in tree.accounts {
+        (line.under == other) == (home_of(tree.accounts[row], line.total) == account.number)
+      }
+    }
+  }
+
+  // **No amount is hidden under a line that isn't shown,** and only a section stands at the top.
+  claim every row, line in result.lines {
+    if line.under is some(above) {
+      tree.shape.has_place(above)
+    } else {
+      tree.accounts[row].kind is :section or not tree.shape.has_place(row)
+    }
+  }
 
   // **No account is silently left out,** whether the tree names it or only an entry does.
   claim every row, account in tree.accounts {

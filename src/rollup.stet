@@ -9,13 +9,7 @@ pub data Line { own: Turnover, total: Turnover, under: Size? }
 
 // Whether a row leaves its parent, which it can only do if the tree says where to.
 pub fn changes_sides(node: Node, total: Turnover) -> Bool {
-  claim result
-    == (node.when_reversed is not :nowhere and match node.side {
-      :debit => total.credits > total.debits
-      :credit => total.debits > total.credits
-    })
-
-  node.when_reversed is not :nowhere and total.balance(node.side) < 0
+  node.when_reversed is not :nowhere and total.on(node.side) < total.on(node.side.opposite())
 }
 
 fn destination(node: Node, total: Turnover) -> Size? {
