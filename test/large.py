@@ -1,0 +1,46 @@
+#!/usr/bin/env python3
+"""Runs every command on large books, and on a very deep tree."""
+import os
+import subprocess
+
+
+def write(name, header, rows):
+    with open(name, "w") as file:
+        file.write(header + "\n")
+        file.writelines(row + "\n" for row in rows)
+
+
+def run(exit_code, *arguments):
+    done = subprocess.run([os.environ["PROGRAM"], *arguments], capture_output=True, text=True)
+    assert done.returncode == exit_code, (arguments, done.returncode, done.stderr)
+    return done.stdout.splitlines()
+
+
+sections = ["1", "2", "3", "4"]
+groups = [f"{section}.{n:02}" for section in sections for n in range(50)]
+leaves = [f"{group}.{n:03}" for group in groups for n in range(250)]
+count = len(sections + groups + leaves)
+write("chart", "number,name", (f"{number},Conta" for number in sections + groups + leaves))
+write("entries", "account,debit,credit", (f"{leaf},1.25,0.05" for leaf in leaves * 10))
+
+assert run(0, "check", "chart", "entries") == [f"Lines that match the old report: {count} of {count}"]
+assert run(0, "old", "chart", "entries")[1].split() == ["1", "Conta", "150,000.00"]
+header, *tree = run(0, "derive", "chart")
+write("tree", header, tree)
+assert run(0, "report", "tree", "entries")[-1].split() == ["Grand", "total", "625,000.00", "25,000.00"]
+
+# With every leaf moved under section 1 or 2, every line above the leaves differs.
+rows = [line.split(",") for line in tree]
+for row in rows[-len(leaves):]:
+    row[3] = "1" if row[4] == "debit" else "2"
+write("tree", header, (",".join(row) for row in rows))
+traced = run(1, "compare", "tree", "entries")
+assert traced[-1] == f"Lines that match the old report: {len(leaves)} of {count}"
+assert not any("UNEXPLAINED" in line for line in traced)
+
+depth = 2000
+chain = [f"n{n}.,,line,n{n - 1}.,debit," for n in range(depth, 0, -1)]
+write("tree", header, chain + ["n0.,,section,,debit,"])
+write("entries", "account,debit,credit", [f"n{depth}.,7,"])
+assert run(0, "report", "tree", "entries")[1].split() == ["n0.", "7.00", "0.00", "7.00", "debit"]
+assert run(1, "compare", "tree", "entries")[-1].endswith(f"1 of {depth + 1}")
