@@ -25,6 +25,7 @@ fn each_record<T: csv.Csv + Owned>(text: Str, handle: fn(T, Int) fails BadSheet)
 
   {
     var reader = csv.named_reader(text, separator)
+    reader.rename_columns(name => name.trim())
     for column in csv.column_names<T>() {
       if not reader.names.has(column) { fail bad_line(1, "there's no column named {column}") }
     }

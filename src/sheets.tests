@@ -43,3 +43,7 @@ test "a chart can't list a number twice" {
     message: "line 3: 1 is listed twice",
   }
 }
+
+test "spaces around a column's name are ignored, as they are around a cell" {
+  expect read_entries("account, debit, credit\n601, , 4\n") == [credit("601", 4)]
+}
