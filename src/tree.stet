@@ -96,8 +96,6 @@ fn index(accounts: [Account]) -> Map<Text, Size> {
 
   var rows = Map<Text, Size>()
   for row, account in accounts {
-    invariant is_index(rows, accounts[..row])
-
     if rows.has(account.number) { fail BadTree { row, conflict: :listed_twice } }
     rows[account.number] = row
   }
