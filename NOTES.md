@@ -18,3 +18,22 @@
 5. A line changes sides when its balance reverses, and only then, and only if the tree says where to.
 6. A tree that's derived from the old numbering gives the old report's amounts.
 7. Every difference from the old report is traced to the cent, or else is called unexplained.
+
+## Other rules
+- Any account may take entries, even a heading, as in the old function.
+- Numbers are compared exactly as written, apart from spaces around them: 1.1, 1.10 and 01.1 differ.
+- Lines are printed in the order of the tree's rows, with those that have no entries too.
+- A balance of zero hasn't reversed. A heading's balance is taken after the lines that change sides
+  have left it or joined it.
+- A `when_reversed` that leads nowhere costs a line its place even while its balance is normal, so
+  that the mistake is found before the month that it matters.
+- A tree is refused if it lists a number twice, gives a section a parent, has a kind that doesn't
+  fit its parent's side, or has a `when_reversed` on the account's own side. A chart is refused if
+  it lists a number twice.
+- `derive` takes the longest listed prefix for the parent, and makes a section of a number with
+  none. It marks no offsets and no changes of side, since the old numbering doesn't reveal them.
+- A comparison lists a line if its amount differs or it has no place. A line whose accounts differ
+  but whose amount comes out the same counts as matching.
+- A blank amount is zero, and a negative one is allowed. One with a fraction of a cent or a
+  thousands mark is refused. Debits and credits needn't balance.
+- The entries' amounts, without their signs, may add up to 10,000,000,000,000,000.00.
