@@ -142,3 +142,13 @@ test "the largest amounts can be reported and traced" with scenarios {
       .contains(" 20,000,000,000,000,000.00")
   })
 }
+
+test "a failure in the Python is reported, and isn't taken for a match" with scenarios {
+  with_examples(() => {
+    legacy.Legacy.subtotals.answer_next(Map())
+    expect run_command("check brazil/chart.csv brazil/entries.csv") == CommandResult {
+      exit_code: 3,
+      stderr: "totals: the old function failed: it gave no amount for 1\n",
+    }
+  })
+}
