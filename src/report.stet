@@ -30,6 +30,16 @@ spec fn home_of(account: Account, total: Turnover) -> Text? {
   }
 }
 
+pub spec fn total_of_sections(tree: Tree, lines: [Line], side: Side) -> Money {
+  range_list(0, lines.size).sum(row => {
+    if tree.shape.has_place(row) and lines[row].under is none {
+      lines[row].total.on(side)
+    } else {
+      0
+    }
+  })
+}
+
 pub fn Report.new(tree: Tree, entries: [Entry]) -> Report {
   // **Every entry counts exactly once in the grand total.**
   claim every side: Side {
@@ -68,19 +78,42 @@ pub fn Report.new(tree: Tree, entries: [Entry]) -> Report {
 
   // **No account is silently left out,** whether the tree names it or only an entry does.
   claim every row, account in tree.accounts {
-    tree.shape.has_place(row) or result.flags.any(flag => flag.number == account.number)
+    tree.shape.has_place(row) != result.flags.any(flag => flag.number == account.number)
   }
 
   claim every entry in entries {
     tree.find(entry.account) is not none or result.flags.any(flag => flag.number == entry.account)
   }
 
+  // **No account is flagged twice,** and none is made up.
+  claim result.flags.all_distinct(flag => flag.number)
+  claim every flag in result.flags {
+    tree.find(flag.number) is not none or entries.any(entry => entry.account == flag.number)
+  }
+
   claim every flag in result.flags {
     every side: Side { flag.amount.on(side) == entered(entries, flag.number, side) }
   }
 
+  // **A reader who adds up the sections and the flags gets the grand total.**
+  claim every side: Side {
+    total_of_sections(tree, result.lines, side) + result.flags.sum(flag => flag.amount.on(side))
+      == result.grand_total.on(side)
+  }
+
   posted = post(tree, entries)
   lines = rollup.add_up(tree.shape, posted.own)
+  prove every row in 0..lines.size {
+    every side: Side {
+      tree.shape.has_place(row) or rollup.total_under(lines, row, side) == 0
+    }
+  }
+
+  prove every side: Side {
+    rollup.total_under(lines, none, side)
+      == total_of_sections(tree, lines, side) + total_unplaced(tree, posted.own, side)
+  }
+
   Report { flags: flags_of(tree, posted), grand_total: grand_total(lines, posted.unlisted), lines }
 }
 
@@ -115,10 +148,12 @@ pub proof fn renumbering_keeps_amounts(a: Tree, in_a: [Entry], b: Tree, in_b: [E
 
 fn post(tree: Tree, entries: [Entry]) -> Posted {
   claim result.is_for(tree, entries)
+  claim every number, _ in result.unlisted { entries.any(entry => entry.account == number) }
 
   var posted = Posted { own: List.filled(tree.accounts.size, Turnover {}), unlisted: Map() }
   for at, entry in entries {
     invariant posted.is_for(tree, entries[..at])
+    invariant every number, _ in posted.unlisted { entries.any(each => each.account == number) }
 
     if tree.find(entry.account) is some(row) {
       posted.own[row] = posted.own[row].plus(entry.amount)
@@ -152,11 +187,16 @@ spec fn Posted.is_for(self, tree: Tree, entries: [Entry]) -> Bool {
     }
 }
 
+spec fn total_unplaced(tree: Tree, own: [Turnover], side: Side) -> Money {
+  range_list(0, own.size).sum(row => if tree.shape.has_place(row) { 0 } else { own[row].on(side) })
+}
+
 fn flags_of(tree: Tree, posted: Posted) -> List<Flag> {
   require posted.own.size == tree.accounts.size
+  proved require every number, _ in posted.unlisted { tree.find(number) is none }
 
   claim every row, account in tree.accounts {
-    tree.shape.has_place(row) or result.any(flag => flag.number == account.number)
+    tree.shape.has_place(row) != result.any(flag => flag.number == account.number)
   }
 
   claim every number, _ in posted.unlisted { result.any(flag => flag.number == number) }
@@ -166,13 +206,34 @@ fn flags_of(tree: Tree, posted: Posted) -> List<Flag> {
       or (tree.find(flag.number) is some(row) and posted.own[row] == flag.amount)
   }
 
+  claim result.all_distinct(flag => flag.number)
+  claim every side: Side {
+    result.sum(flag => flag.amount.on(side))
+      == total_unplaced(tree, posted.own, side)
+        + posted.unlisted.values().sum(each => each.on(side))
+  }
+
   var flags = List<Flag>()
   for row, account in tree.accounts {
+    invariant flags.all_distinct(flag => flag.number)
+    invariant every flag in flags { tree.find(flag.number) is some(done) and done < row }
+    invariant every side: Side {
+      flags.sum(flag => flag.amount.on(side)) == total_unplaced(tree, posted.own[..row], side)
+    }
+
     reason = tree.why_unplaced(row) else continue
     flags.push(Flag { number: account.number, name: account.name, amount: posted.own[row], reason })
   }
 
   for number, amount in posted.unlisted {
+    invariant flags.all_distinct(flag => flag.number)
+    invariant every flag in flags { not _rest.has(flag.number) }
+    invariant every side: Side {
+      flags.sum(flag => flag.amount.on(side)) + _rest.entry_list().sum(each => each.value.on(side))
+        == total_unplaced(tree, posted.own, side)
+          + posted.unlisted.values().sum(each => each.on(side))
+    }
+
     flags.push(Flag { number, name: "", amount, reason: "it isn't in the tree" })
   }
 
