@@ -36,15 +36,42 @@ pub type Tree {
   claim is_index(@rows, @accounts)
   claim @shape == Shape(@shape.nodes)
   claim @shape.nodes.size == @accounts.size
+  claim every account in @accounts { is_consistent(account, @accounts) }
   claim every row, account in @accounts { @shape.nodes[row] == node_of(account, @rows) }
+
+  // **An account has a place exactly when the accounts that it names have one,** and it's a section
+  // or names a parent.
+  claim every row, account in @accounts {
+    @shape.has_place(row)
+      == ((account.kind is :section or names_a_place(account.parent, @rows, @shape))
+        and (account.when_reversed is none or names_a_place(account.when_reversed, @rows, @shape)))
+  }
+
+spec fn names_a_place(number: Text?, rows: Map<Text, Size>, shape: Shape) -> Bool {
+  number is some(named) and rows.get(named) is some(row) and shape.has_place(row)
+}
 
 spec fn is_index(rows: Map<Text, Size>, accounts: [Account]) -> Bool {
   (every row, account in accounts { rows.get(account.number) == row })
     and every number, row in rows { row < accounts.size and accounts[row].number == number }
 }
 
+// Whether an account agrees with the accounts that it names.
+pub spec fn is_consistent(account: Account, accounts: [Account]) -> Bool {
+  (account.kind is not :section or account.parent is none) and every other in accounts {
+    (if account.parent == other.number {
+      (account.kind is :offset) == (account.side != other.side)
+    }) and (if account.when_reversed == other.number { account.side != other.side })
+  }
+}
+
 pub fn Tree.new(take accounts: List<Account>) -> Tree {
   claim if succeeds { result.accounts == old accounts }
+
+  // **A tree is refused only if it contradicts itself,** and then it always is.
+  claim succeeds
+    == ((old accounts).all_distinct(account => account.number)
+      and every account in old accounts { is_consistent(account, old accounts) })
 
   rows = index(accounts)
   nodes = accounts.map(account => node_of(account, rows))
@@ -93,6 +120,7 @@ pub fn Tree.chart(self) -> List<Listing> {
 
 fn index(accounts: [Account]) -> Map<Text, Size> {
   claim if succeeds { is_index(result, accounts) }
+  claim succeeds == accounts.all_distinct(account => account.number)
 
   var rows = Map<Text, Size>()
   for row, account in accounts {
