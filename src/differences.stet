@@ -3,6 +3,7 @@ import ./books { Money, Side }
 import ./outline { Item }
 import ./prefixes
 import ./report { Report }
+import ./rollup
 import ./tree { Tree }
 
 // Why an account counts toward a line in only one of the two reports.
@@ -32,6 +33,7 @@ data Trail { by_prefix: Money = 0, moves: List<(Text, Move, Money)> = [] }
 // `before` has the old function's amount for each of the tree's rows.
 pub fn find(tree: Tree, report: Report, before: [Money]) -> List<Difference> {
   require before.size == tree.accounts.size
+  proved require rollup.fits(tree.shape, report.lines)
 
   var shown = List<Item?>.filled(before.size, none)
   for item in outline.items(tree, report) { shown[item.row] = item }

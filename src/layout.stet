@@ -22,6 +22,8 @@ pub fn old_report(chart: [Listing], amounts: [Money]) -> Text {
 }
 
 pub fn new_report(tree: Tree, report: Report) -> Text {
+  proved require rollup.fits(tree.shape, report.lines)
+
   var rows: List<List<Text>> = [["Number", "Account", "Debits", "Credits", "Balance"]]
   for item in outline.items(tree, report) {
     account = tree.accounts[item.row]

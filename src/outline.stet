@@ -1,18 +1,82 @@
 // Puts a report's lines in the order that they're printed in.
 import ./books { Money, Side }
 import ./report { Report }
+import ./rollup
 import ./tree { Tree }
 
 // A balance is shown on its section's side, so that the lines under a heading add up to it as
 // they're printed. That makes an offset negative.
 pub data Item { row: Size, depth: Size, side: Side, balance: Money }
 
+// The Balance that a row has to show.
+pub spec fn balance_of(tree: Tree, report: Report, row: Size) -> Money {
+  line = report.lines.get(row) else return 0
+  if rollup.side_shown(tree.shape, report.lines, row) == :debit {
+    line.total.debits - line.total.credits
+  } else {
+    line.total.credits - line.total.debits
+  }
+}
+
+// The row that a reader takes for the heading of a line at this depth, if it's printed next: the
+// nearest one above that's indented less.
+spec fn heading(printed: [Item], depth: Int) -> Size? {
+  last = printed.last() else return none
+  if last.depth < depth { last.row } else { heading(printed[..printed.size - 1], depth) }
+}
+
 // Returns the lines that have a place, each before those under it, and otherwise in the tree's
 // order.
 pub fn items(tree: Tree, report: Report) -> List<Item> {
+  proved require rollup.fits(tree.shape, report.lines)
+
+  // **Every line that has a place is shown once,** and no other is.
+  claim every item in result { tree.shape.has_place(item.row) }
+  claim every row in 0..tree.accounts.size {
+    result.count(item => item.row == row) == Int(tree.shape.has_place(row))
+  }
+
+  // **A line's Balance is its subtotal, on the side of its section.**
+  claim every item in result {
+    item.side == rollup.side_shown(tree.shape, report.lines, item.row)
+      and item.balance == balance_of(tree, report, item.row)
+  }
+
+  // **A line is indented under the line that it counts toward,** and a section isn't indented.
+  claim every at, item in result {
+    heading(result[..at], item.depth) == report.lines[item.row].under
+      and (item.depth == 0) == (report.lines[item.row].under is none)
+  }
+
   var children = List.filled(report.lines.size, List<Size>())
   var waiting = List<(Size, Size, Side)>()  // This is a stack, so it's filled backward.
   for row, line in reverse report.lines {
+    invariant children.size == report.lines.size
+    invariant every parent in 0..children.size {
+      every child in 0..children.size {
+        children[parent].count_of(child)
+          == Int(child >= row and report.lines[child].under == parent)
+      }
+    }
+
+    invariant every parent in 0..children.size {
+      every child in children[parent] {
+        child < children.size and report.lines[child].under == parent
+      }
+    }
+
+    invariant every at in 0..children.size {
+      waiting.count(each => each.0 == at)
+        == Int(at >= row and tree.shape.has_place(at) and report.lines[at].under is none)
+    }
+
+    invariant every each in waiting {
+      tree.shape.has_place(each.0)
+        and report.lines[each.0].under is none
+        and each.1 == 0
+        and each.2 == tree.accounts[each.0].side
+    }
+
     if line.under is some(parent) {
       children[parent].push(row)
     } else if tree.shape.has_place(row) {
@@ -22,9 +86,84 @@ pub fn items(tree: Tree, report: Report) -> List<Item> {
 
   var found = List<Item>()
   while waiting.pop() is some((row, depth, side)) {
+    invariant every each in waiting { is_ready(tree, report, found, each.0, each.1, each.2) }
+    invariant every at in 0..waiting.size {
+      every below in 0..at { waiting[below].1 <= waiting[at].1 }
+    }
+
+    invariant every at, item in found {
+      is_ready(tree, report, found[..at], item.row, item.depth, item.side)
+        and item.balance == balance_of(tree, report, item.row)
+    }
+
+    invariant every at in 0..report.lines.size {
+      found.count(item => item.row == at) + waiting.count(each => each.0 == at)
+        == times_due(tree, report, found, at)
+    }
+
+    spec rest = waiting
     found.push(Item { row, depth, side, balance: report.lines[row].total.balance(side) })
-    for child in children[row] { waiting.push((child, depth + 1, side)) }
+    for done, child in children[row] {
+      invariant every each in waiting {
+        is_ready(tree, report, found, each.0, each.1, each.2) and each.1 <= depth + 1
+      }
+
+      invariant every at in 0..waiting.size {
+        every below in 0..at { waiting[below].1 <= waiting[at].1 }
+      }
+
+      invariant every at in 0..report.lines.size {
+        waiting.count(each => each.0 == at)
+          == rest.count(each => each.0 == at) + children[row][..done].count_of(at)
+      }
+
+      waiting.push((child, depth + 1, side))
+    }
+  }
+
+  prove every row in 0..tree.accounts.size {
+    found.count(item => item.row == row) == Int(tree.shape.has_place(row))
+  } by {
+    shown_once(tree, report, found, row)
   }
 
   found
+}
+
+// Whether a row could be printed next, at this depth and on this side.
+spec fn is_ready(
+  tree: Tree,
+  report: Report,
+  printed: [Item],
+  row: Size,
+  depth: Size,
+  side: Side,
+) -> Bool {
+  row < report.lines.size
+    and tree.shape.has_place(row)
+    and side == rollup.side_shown(tree.shape, report.lines, row)
+    and heading(printed, depth) == report.lines[row].under
+    and (depth == 0) == (report.lines[row].under is none)
+}
+
+// A row is due once for each time that its heading was printed, and a section is due once.
+spec fn times_due(tree: Tree, report: Report, printed: [Item], row: Size) -> Int {
+  if report.lines.get(row)?.under is some(above) {
+    printed.count(item => item.row == above)
+  } else {
+    Int(tree.shape.has_place(row))
+  }
+}
+
+proof fn shown_once(tree: Tree, report: Report, printed: [Item], row: Size) {
+  require rollup.fits(tree.shape, report.lines) and row < report.lines.size
+  require every at in 0..report.lines.size {
+    printed.count(item => item.row == at) == times_due(tree, report, printed, at)
+  }
+
+  decreases tree.shape.rank(row)
+
+  claim printed.count(item => item.row == row) == Int(tree.shape.has_place(row))
+
+  if report.lines[row].under is some(above) { shown_once(tree, report, printed, above) }
 }

@@ -55,6 +55,7 @@ pub fn Report.new(tree: Tree, entries: [Entry]) -> Report {
   }
 
   claim every side: Side { rollup.adds_up(result.lines, side) }
+  claim rollup.fits(tree.shape, result.lines)
 
   claim result.lines == rollup.add_up(tree.shape, result.lines.map(line => line.own))
 

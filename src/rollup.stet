@@ -29,11 +29,41 @@ pub spec fn adds_up(lines: [Line], side: Side) -> Bool {
   }
 }
 
+// Whether these lines have this shape: only those with a place are joined, and they make no loop.
+pub spec fn fits(shape: Shape, lines: [Line]) -> Bool {
+  lines.size == shape.nodes.size and every row, line in lines {
+    if line.under is some(above) {
+      shape.has_place(row) and shape.has_place(above) and shape.rank(above) < shape.rank(row)
+    }
+  }
+}
+
+// The row that another is shown under. The ranks are only there to show that a climb ends.
+pub spec fn row_above(shape: Shape, lines: [Line], row: Size) -> Size? {
+  if row < lines.size and lines[row].under is some(above) and shape.rank(above) < shape.rank(row) {
+    above
+  } else {
+    none
+  }
+}
+
+// The side of the section that a row ends up in.
+pub spec fn side_shown(shape: Shape, lines: [Line], row: Size) -> Side? {
+  decreases shape.rank(row)
+
+  if row_above(shape, lines, row) is some(above) {
+    side_shown(shape, lines, above)
+  } else {
+    shape.nodes.get(row)?.side
+  }
+}
+
 // Returns a line for each row, given each row's own entries.
 pub fn add_up(shape: Shape, own: [Turnover]) -> List<Line> {
   require own.size == shape.nodes.size
 
   claim result.size == own.size and every row, line in result { line.own == own[row] }
+  claim fits(shape, result)
 
   // **Counted once.** The lines that are under no other hold all that was entered.
   claim every side: Side {

@@ -42,6 +42,13 @@ fn is_anchored(node: Node, ranks: [Size?], count: Int) -> Bool {
 
 pub fn Shape.has_place(self, row: Size) -> Bool { row < @ranks.size and @ranks[row] is not none }
 
+// Proofs about a tree go by this, since it falls along every link. Rows with no place come last.
+pub spec fn Shape.rank(self, row: Int) -> Int {
+  claim 0 <= result <= @order.size
+
+  if 0 <= row < @ranks.size and @ranks[row] is some(rank) { rank } else { @order.size }
+}
+
 pub fn Shape.new(take nodes: List<Node>) -> Shape {
   claim result.nodes == old nodes
 
