@@ -24,6 +24,41 @@ pub fn old_report(chart: [Listing], amounts: [Money]) -> Text {
 pub fn new_report(tree: Tree, report: Report) -> Text {
   proved require rollup.fits(tree.shape, report.lines)
 
+  unicode.format_table(report_rows(tree, report), [:left, :left, :right, :right, :right])
+}
+
+// Whether a row of the report has these under Number, Debits, Credits and Balance.
+spec fn shows(cells: [Text], number: Str, total: Turnover, balance: Str) -> Bool {
+  cells.size == 6
+    and cells[0] == number
+    and cells[2] == figure(total.debits)
+    and cells[3] == figure(total.credits)
+    and cells[4] == balance
+}
+
+fn report_rows(tree: Tree, report: Report) -> List<List<Text>> {
+  proved require rollup.fits(tree.shape, report.lines)
+
+  // **The table has a row for each line, for each flag and for the grand total,** and no other.
+  spec shown = outline.items(tree, report)
+  claim result.size == 1 + shown.size + report.flags.size + 1
+  claim result[0] == ["Number", "Account", "Debits", "Credits", "Balance"]
+  claim every at, item in shown {
+    shows(
+      result[1 + at],
+      tree.accounts[item.row].number,
+      report.lines[item.row].total,
+      figure(item.balance),
+    )
+  }
+
+  claim every at, flag in report.flags {
+    cells = result[1 + shown.size + at]
+    shows(cells, flag.number, flag.amount, "") and cells[5].starts_with("NO PLACE")
+  }
+
+  claim shows(result[result.size - 1], "", report.grand_total, "")
+
   var rows: List<List<Text>> = [["Number", "Account", "Debits", "Credits", "Balance"]]
   for item in outline.items(tree, report) {
     account = tree.accounts[item.row]
@@ -38,7 +73,7 @@ pub fn new_report(tree: Tree, report: Report) -> Text {
   }
 
   rows.push(report_row("", "Grand total", report.grand_total, "", ""))
-  unicode.format_table(rows, [:left, :left, :right, :right, :right])
+  rows
 }
 
 fn report_row(number: Str, name: Str, total: Turnover, balance: Str, note: Str) -> List<Text> {
