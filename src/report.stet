@@ -12,7 +12,7 @@ pub data Report { lines: List<Line>, flags: List<Flag>, grand_total: Turnover }
 // Each account's own entries, by its row, or by its number if the tree doesn't list it.
 data Posted { own: List<Turnover>, unlisted: Map<Text, Turnover> }
 
-spec fn entered(entries: [Entry], number: Str, side: Side) -> Money {
+pub spec fn entered(entries: [Entry], number: Str, side: Side) -> Money {
   entries.sum(entry => if entry.account == number { entry.amount.on(side) } else { 0 })
 }
 
@@ -55,7 +55,7 @@ pub fn Report.new(tree: Tree, entries: [Entry]) -> Report {
   }
 
   claim every side: Side { rollup.adds_up(result.lines, side) }
-  claim rollup.fits(tree.shape, result.lines)
+  claim rollup.is_added_up(tree.shape, result.lines)
 
   claim result.lines == rollup.add_up(tree.shape, result.lines.map(line => line.own))
 
@@ -118,7 +118,8 @@ pub fn Report.new(tree: Tree, entries: [Entry]) -> Report {
   Report { flags: flags_of(tree, posted), grand_total: grand_total(lines, posted.unlisted), lines }
 }
 
-// **Renumbering accounts without changing the tree never changes an amount.**
+// Renumbering that keeps the rows in their order leaves the very same lines. renumbering.stet has
+// the rule for any order.
 pub proof fn renumbering_keeps_amounts(a: Tree, in_a: [Entry], b: Tree, in_b: [Entry]) {
   require is_renumbered(a.accounts, b.accounts) and in_a.size == in_b.size
   require every at in 0..in_a.size {

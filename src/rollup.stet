@@ -38,6 +38,14 @@ pub spec fn fits(shape: Shape, lines: [Line]) -> Bool {
   }
 }
 
+// All that add_up promises of its lines' totals and places, for other proofs to build on.
+pub spec fn is_added_up(shape: Shape, lines: [Line]) -> Bool {
+  fits(shape, lines) and (every side: Side { adds_up(lines, side) }) and every row, line in lines {
+    line.under
+      == if shape.has_place(row) { destination(shape.nodes[row], line.total) } else { none }
+  }
+}
+
 // The row that another is shown under. The ranks are only there to show that a climb ends.
 pub spec fn row_above(shape: Shape, lines: [Line], row: Size) -> Size? {
   if row < lines.size and lines[row].under is some(above) and shape.rank(above) < shape.rank(row) {

@@ -21,6 +21,10 @@ pub fn Numbering.number(self, id: Int) -> Text {
   @numbers.words().get(id) else panic("there's a number for every Id")
 }
 
+pub fn Numbering.id(self, number: Str) -> Int {
+  @numbers.words().list().find(number) else panic("it's one of this numbering's numbers")
+}
+
 // The first row is always a section, so that most trees have some lines with a place. Each kind is
 // chosen to fit the sides, and a when_reversed that would be refused is left blank.
 pub fn tree(rows: [Row], numbering: Numbering) -> Tree {

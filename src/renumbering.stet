@@ -1,0 +1,102 @@
+// Proves that renumbering changes no amount, even if the files are then sorted again.
+part proofs/renumbering
+
+import ./books { Entry, Money, Side }
+import ./outline { balance_of }
+import ./report { Flag, Report, entered }
+import ./rollup { Line }
+import ./shape { Link, Shape }
+import ./tree { Account, Tree }
+
+// Whether `after` is `before` with new numbers. Its name may have changed too.
+spec fn becomes(before: Account, after: Account, renumber: fn(Text) -> Text) -> Bool {
+  after.number == renumber(before.number)
+    and after.kind == before.kind
+    and after.side == before.side
+    and after.parent == before.parent.map(number => renumber(number))
+    and after.when_reversed == before.when_reversed.map(number => renumber(number))
+}
+
+// Whether `renumber` keeps different numbers apart, and turns one tree's rows into the other's.
+spec fn is_same_tree(a: Tree, b: Tree, renumber: fn(Text) -> Text) -> Bool {
+  (every x: Text {
+    every y: Text { (renumber(x) == renumber(y)) == (x == y) }
+  })
+    and a.accounts.size == b.accounts.size
+    and (every before in a.accounts {
+      any after in b.accounts { becomes(before, after, renumber) }
+    })
+    and (every after in b.accounts {
+      any before in a.accounts { becomes(before, after, renumber) }
+    })
+}
+
+spec fn are_same_entries(in_a: [Entry], in_b: [Entry], renumber: fn(Text) -> Text) -> Bool {
+  is_permutation(
+    in_a.map(entry => (renumber(entry.account), entry.amount)),
+    in_b.map(entry => (Text(entry.account), entry.amount)),
+  )
+}
+
+spec fn is_same_flag(before: Flag, after: Flag, renumber: fn(Text) -> Text) -> Bool {
+  after.number == renumber(before.number) and after.amount == before.amount
+}
+
+// **Renumbering accounts without changing the tree never changes an amount,** in whatever order the
+// tree's rows and the entries then come.
+pub proof fn keeps_amounts(
+  a: Tree,
+  in_a: [Entry],
+  b: Tree,
+  in_b: [Entry],
+  renumber: fn(Text) -> Text,
+) {
+  require is_same_tree(a, b, renumber) and are_same_entries(in_a, in_b, renumber)
+
+  claim if Report(a, in_a) returns first and Report(b, in_b) returns second {
+    every row, before in a.accounts {
+      every moved, after in b.accounts {
+        if after.number == renumber(before.number) {
+          a.shape.has_place(row) == b.shape.has_place(moved)
+            and first.lines[row].total == second.lines[moved].total
+            and balance_of(a, first, row) == balance_of(b, second, moved)
+        }
+      }
+    }
+  }
+
+  // The same accounts are flagged, with the same amounts.
+  claim if Report(a, in_a) returns first and Report(b, in_b) returns second {
+    (every before in first.flags {
+      any after in second.flags { is_same_flag(before, after, renumber) }
+    })
+      and (every after in second.flags {
+        any before in first.flags { is_same_flag(before, after, renumber) }
+      })
+  }
+
+  claim if Report(a, in_a) returns first and Report(b, in_b) returns second {
+    first.grand_total == second.grand_total
+  }
+
+  pairing = pairing_of(a, b, renumber)
+  shape_is_kept(a, b, renumber)
+  places_are_kept(a, b, pairing)
+  entries_are_kept(in_a, in_b, renumber)
+  if Report(a, in_a) returns first and Report(b, in_b) returns second {
+    prove every row, to in pairing.to {
+      first.lines[row].own.on(:debit) == second.lines[to].own.on(:debit)
+        and first.lines[row].own.on(:credit) == second.lines[to].own.on(:credit)
+    }
+
+    flags_are_known(a, in_a)
+    flags_are_kept(a, in_a, first.flags, b, in_b, second.flags, renumber)
+    prove every row, to in pairing.to {
+      first.lines[row].total == second.lines[to].total
+        and balance_of(a, first, row) == balance_of(b, second, to)
+    } by {
+      total_is_kept(a.shape, first.lines, b.shape, second.lines, pairing, row)
+      side_is_kept(a.shape, first.lines, b.shape, second.lines, pairing, row)
+    }
+  }
+}
