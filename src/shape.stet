@@ -49,6 +49,20 @@ pub spec fn Shape.rank(self, row: Int) -> Int {
   if 0 <= row < @ranks.size and @ranks[row] is some(rank) { rank } else { @order.size }
 }
 
+// Whether a climb from `row` comes to `top`, if `above` has the next step from each row. The ranks
+// are only there to show that it ends.
+pub spec fn Shape.leads_to(self, above: [Size?], row: Int, top: Int) -> Bool {
+  decreases @rank(row)
+
+  claim if result { row == top or @rank(top) < @rank(row) }
+
+  row == top
+    or (0 <= row < above.size
+      and above[row] is some(next)
+      and @rank(next) < @rank(row)
+      and @leads_to(above, next, top))
+}
+
 pub fn Shape.new(take nodes: List<Node>) -> Shape {
   claim result.nodes == old nodes
 
