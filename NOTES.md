@@ -9,6 +9,9 @@
   trial balance. It includes the accounts that have no place.
 - **Can a heading change sides?** We assume that it can: it goes by its subtotal, and takes the
   lines under it along.
+- **Should an entry on an account that the chart doesn't list count toward its prefixes?** The old
+  function counts 1.1.3 toward 1 and 1.1 even if the chart lacks it. We flag it instead, since
+  SPEC.md says to, so `check` finds that those lines differ. Adding it to the chart makes them match.
 
 ## Rules that must always hold
 1. Every account that takes entries counts exactly once in the grand total.
@@ -16,7 +19,8 @@
 3. An account with no place in the report is flagged, and never silently left out.
 4. Every subtotal is the line's own entries plus the lines that are shown under it.
 5. A line changes sides when its balance reverses, and only then, and only if the tree says where to.
-6. A tree that's derived from the old numbering gives the old report's amounts.
+6. A tree that's derived from the old numbering gives the old report's amounts, less the entries on
+   accounts that its chart doesn't list, which are flagged. With no such entries, every line matches.
 7. Every difference from the old report is traced to the cent, or else is called unexplained.
 
 ## Other rules

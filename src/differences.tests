@@ -72,3 +72,16 @@ test "a derived tree gives the old amounts" (ids: List<samples.Id>, postings: Li
   chart = listed.map(id => Listing { number: numbering.number(id), name: "" })
   expect compared(prefixes.derive(chart), samples.entries(postings, numbering)).is_empty()
 }
+
+test "a derived tree differs only by the accounts that its chart leaves out" (
+  ids: List<samples.Id>,
+  postings: List<Posting>,
+) {
+  numbering = each(Numbering.all)
+  chart = Set.of(ids).keys().map(id => Listing { number: numbering.number(id), name: "" })
+  for difference in compared(prefixes.derive(chart), samples.entries(postings, numbering)) {
+    expect difference.steps.all(
+      step => step.cause is :account(number, :unplaced) and not ids.has(numbering.id(number))
+    )
+  }
+}

@@ -1,5 +1,7 @@
 // These tests run the real Python, and record how it behaves, faults included.
+import ./books { Number, Turnover }
 import ./helpers { credit, debit }
+import ./prefixes
 
 fn printed(chart: List<Text>, entries: [Entry]) -> Text {
   Legacy.subtotals(chart, entries).map((number, amount) => "{number}={amount}").join(" ")
@@ -23,6 +25,29 @@ test "it misgroups Mexican numbers" {
 
 test "it drops an entry that no number in the chart is a prefix of" {
   expect printed(["1"], [debit("9.9", 7)]) == "1=0.00"
+}
+
+// Numbers this short, from so few characters, often start with one another.
+type Letter = Int where 0 <= it <= 5
+type Spelling = List<Letter> where 1 <= it.size <= 3
+
+fn spell(spelling: Spelling) -> Number {
+  letters: List<Text> = ["1", "2", "3", "4", ".", "ñ"]
+  spelling.map(letter => letters[letter]).join("")
+}
+
+test "it gives the amounts that the proofs take it to give" (
+  listed: List<Spelling>,
+  postings: List<(Spelling, i32, i32)>,
+) {
+  entries = postings.map(((account, debits, credits)) => Entry {
+    account: spell(account),
+    amount: Turnover { debits: Money.units(debits), credits: Money.units(credits) },
+  })
+
+  numbers = Set.of(listed.map(each => spell(each))).keys()
+  found = amounts(numbers.map(number => Listing { number, name: "" }), entries)
+  claim every row, number in numbers { found[row] == prefixes.old_amount(number, entries) }
 }
 
 test "a line that the function leaves out isn't taken for zero" {

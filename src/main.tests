@@ -97,6 +97,27 @@ test "check flags an entry that the old function drops, though every line matche
   })
 }
 
+test "check traces an entry that the old function counts, though the chart lacks it"
+    with scenarios {
+  with_examples(() => {
+    write_file("chart", "number,name\n1,Ativo\n1.1,Circulante\n")
+    write_file("entries", "account,debit,credit\n1.1.3,5,\n1.1,2,\n")
+    result = run_command("check chart entries")
+    expect result.exit_code == 1
+    expect result.stdout == """
+      Number  Account, and why it differs   Old   New  Change
+      1       Ativo                        7.00  2.00
+                1.1.3 has no place                      -5.00
+      1.1     Circulante                   7.00  2.00
+                1.1.3 has no place                      -5.00
+
+      NO PLACE for 1.1.3: it isn't in the tree
+      Lines that match the old report: 0 of 2
+
+      """
+  })
+}
+
 test "compare traces each difference in the Mexican report" with scenarios {
   with_examples(() => {
     result = run_command("compare mexico/tree.csv mexico/entries.csv")
