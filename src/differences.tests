@@ -3,6 +3,7 @@ import ./books { Entry, Listing }
 import ./helpers { credit, debit, tree_of }
 import ./legacy
 import ./samples { Numbering, Posting, Rows }
+import ./slow { Model }
 
 fn compared(tree: Tree, entries: [Entry]) -> List<Difference> {
   find(tree, Report(tree, entries), legacy.amounts(tree.chart(), entries))
@@ -63,6 +64,60 @@ test "no difference from the real function is unexplained" (rows: Rows, postings
   numbering = each(Numbering.all)
   for difference in compared(samples.tree(rows, numbering), samples.entries(postings, numbering)) {
     expect difference.steps.all(step => step.cause != :unexplained)
+  }
+}
+
+// The steps that the slow model expects for a line whose amounts differ, in no particular order.
+fn expected_steps(model: Model, line: Str, before: Money) -> List<Step> {
+  side = model.side(line) else return [Step { cause: :line_unplaced, effect: -before }]
+  var steps = List<Step>()
+  if (side is :credit) != (line[0] is '2' | '3') and before != 0 {
+    steps.push(Step { cause: :shown_as(side), effect: before * -2 })
+  }
+
+  for number in model.numbers() {
+    amount = model.own_net(number) * if side is :debit { 1 } else { -1 }
+    counts_now = model.counts_toward(number, line)
+    if amount == 0 or counts_now == number.starts_with(line) { continue }
+    move = expected_move(model.has_place(number), model.is_declared_under(number, line), counts_now)
+    steps.push(Step {
+      cause: :account(number, move),
+      effect: if counts_now { amount } else { -amount },
+    })
+  }
+
+  steps
+}
+
+table expected_move(has_place: Bool, is_declared_under: Bool, counts_now: Bool) -> Move {
+  false | _     | _     => :unplaced
+  true  | true  | true  => :declared_here
+  true  | true  | false => :reversed_out
+  true  | false | true  => :reversed_in
+  true  | false | false => :declared_elsewhere
+}
+
+fn in_any_order(steps: [Step]) -> List<Text> { steps.map(step => "{step}").sorted() }
+
+test "each cause has the model's account, reason and amount" (rows: Rows, postings: List<Posting>) {
+  numbering = each(Numbering.all)
+  tree = samples.tree(each(rows, samples.connected(rows)), numbering)
+  entries = samples.entries(postings, numbering)
+  model = Model { accounts: tree.accounts, entries }
+  found = compared(tree, entries)
+  for row, before in legacy.amounts(tree.chart(), entries) {
+    line = tree.accounts[row].number
+    after = model.side(line)
+      .map(side => model.debits_less_credits(line) * if side is :debit { 1 } else { -1 })
+    listed = found.filter(difference => difference.row == row)
+    expect listed.map(
+      difference => (difference.before, difference.after, in_any_order(difference.steps))
+    )
+      == if after == before {
+        []
+      } else {
+        [(before, after, in_any_order(expected_steps(model, line, before)))]
+      }
   }
 }
 

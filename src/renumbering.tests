@@ -19,10 +19,11 @@ fn figures(tree: Tree, entries: [Entry], numbering: Numbering) -> List<Text> {
 }
 
 test "renumbering changes no figure, in whatever order the files then come" (
-  rows: Rows,
+  drawn: Rows,
   postings: List<Posting>,
   seed: u32,
 ) {
+  rows = each(drawn, samples.connected(drawn))
   other = each(Numbering.all)
   var accounts = copy samples.tree(rows, other).accounts, entries = samples.entries(postings, other)
   var rng = random.new(seed)

@@ -50,6 +50,29 @@ pub fn tree(rows: [Row], numbering: Numbering) -> Tree {
   Tree(accounts)
 }
 
+// Few of the rows above end up deep in a tree, or change sides. This gives each a parent among the
+// rows before it, and puts a section of each side first, so that every row has a place.
+pub fn connected(rows: [Row]) -> List<Row> {
+  var found = [Side.debit, :credit].map(side => Row {
+    is_section: true,
+    parent: 0,
+    side,
+    when_reversed: none,
+  })
+
+  for row in rows.first_items(5) {
+    others = List.filled_by(found.size, id => id).filter(id => found[id].side != row.side)
+    found.push(Row {
+      is_section: false,
+      parent: found.size - 1 - row.parent % found.size,
+      side: row.side,
+      when_reversed: row.when_reversed.map(to => Id(others[to % others.size])),
+    })
+  }
+
+  found
+}
+
 pub fn entries(postings: [Posting], numbering: Numbering) -> List<Entry> {
   postings.map(posting => Entry {
     account: numbering.number(posting.account),

@@ -1,0 +1,75 @@
+// A slow model of the report, which works from the accounts' numbers by recursion. It shares no
+// code with the real one.
+import ./books { Entry, Money, Side }
+import ./tree { Account }
+
+pub data Model { accounts: [Account], entries: [Entry] }
+
+pub fn Model.has_place(self, number: Str, steps: Int = 9) -> Bool {
+  account = @accounts.first_where(each => each.number == number) else return false
+  if steps == 0 { return false }
+  if account.when_reversed is some(other) and not @has_place(other, steps - 1) { return false }
+  if account.parent is some(parent) {
+    @has_place(parent, steps - 1)
+  } else {
+    account.kind is :section
+  }
+}
+
+// Every account that the tree or the entries name, once.
+pub fn Model.numbers(self) -> List<Text> {
+  Set.of(
+    @accounts.map(account => Text(account.number)) + @entries.map(entry => Text(entry.account))
+  ).keys()
+}
+
+pub fn Model.own_net(self, number: Str) -> Money {
+  own = @entries.filter(entry => entry.account == number)
+  own.sum(entry => entry.amount.debits - entry.amount.credits)
+}
+
+pub fn Model.debits_less_credits(self, number: Str) -> Money {
+  var sum = @own_net(number)
+  for child in @shown_under(number) { sum += @debits_less_credits(child.number) }
+  sum
+}
+
+pub fn Model.is_moved(self, account: Account) -> Bool {
+  if account.when_reversed is none { return false }
+  net = @debits_less_credits(account.number)
+  if account.side is :debit { net < 0 } else { net > 0 }
+}
+
+pub fn Model.shown_under(self, number: Str) -> List<Account> {
+  @accounts.filter(account => {
+    @has_place(account.number)
+      and ((account.parent == number and not @is_moved(account))
+        or (account.when_reversed == number and @is_moved(account)))
+  })
+}
+
+// Whether an account is `line`, or is shown under it at any depth.
+pub fn Model.counts_toward(self, number: Str, line: Str) -> Bool {
+  number == line or @shown_under(line).any(child => @counts_toward(number, child.number))
+}
+
+// The same, if no line ever changed sides.
+pub fn Model.is_declared_under(self, number: Str, line: Str) -> Bool {
+  number == line
+    or @accounts.any(
+      child => child.parent == line
+        and @has_place(child.number)
+        and @is_declared_under(number, child.number)
+    )
+}
+
+pub fn Model.sections(self) -> List<Account> {
+  @accounts.filter(
+    account => account.kind is :section and @has_place(account.number) and not @is_moved(account)
+  )
+}
+
+// The side that a line is shown on, or none if it has no place.
+pub fn Model.side(self, number: Str) -> Side? {
+  @sections().first_where(section => @counts_toward(number, section.number))?.side
+}
