@@ -41,8 +41,8 @@ pub proof fn gives_old_amounts(chart: [Listing], entries: [Entry]) {
       balance_of(tree, report, row) + old_amount(listing.number, unlisted(entries, chart))
         == old_amount(listing.number, entries)
     } by {
-      subtotals.are_sums_of_entries(tree, entries, row, :debit)
-      subtotals.are_sums_of_entries(tree, entries, row, :credit)
+      subtotals.are_sums_of_entries(tree, entries, report, row, :debit)
+      subtotals.are_sums_of_entries(tree, entries, report, row, :credit)
       keeps_its_side(tree, chart, report.lines, row)
       prove every below, account in tree.accounts {
         is_within(tree.shape, report.lines, below, row)

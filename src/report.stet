@@ -40,6 +40,27 @@ pub spec fn total_of_sections(tree: Tree, lines: [Line], side: Side) -> Money {
   })
 }
 
+// The claims of Report.new that other proofs build on.
+pub spec fn Report.is_of(self, tree: Tree, entries: [Entry]) -> Bool {
+  rollup.is_added_up(tree.shape, @lines)
+    and @flags.all_distinct(flag => flag.number)
+    and (every row, account in tree.accounts {
+      tree.shape.has_place(row) != @flags.any(flag => flag.number == account.number)
+    })
+    and (every entry in entries {
+      tree.accounts.any(account => account.number == entry.account)
+        or @flags.any(flag => flag.number == entry.account)
+    })
+    and (every side: Side {
+      every row, account in tree.accounts {
+        @lines[row].own.on(side) == entered(entries, account.number, side)
+      }
+    })
+    and every side: Side {
+      every flag in @flags { flag.amount.on(side) == entered(entries, flag.number, side) }
+    }
+}
+
 pub fn Report.new(tree: Tree, entries: [Entry]) -> Report {
   // **Every entry counts exactly once in the grand total.**
   claim every side: Side {
@@ -55,7 +76,6 @@ pub fn Report.new(tree: Tree, entries: [Entry]) -> Report {
   }
 
   claim every side: Side { rollup.adds_up(result.lines, side) }
-  claim rollup.is_added_up(tree.shape, result.lines)
 
   claim result.lines == rollup.add_up(tree.shape, result.lines.map(line => line.own))
 
@@ -101,6 +121,8 @@ pub fn Report.new(tree: Tree, entries: [Entry]) -> Report {
     total_of_sections(tree, result.lines, side) + result.flags.sum(flag => flag.amount.on(side))
       == result.grand_total.on(side)
   }
+
+  claim result.is_of(tree, entries)
 
   posted = post(tree, entries)
   lines = rollup.add_up(tree.shape, posted.own)

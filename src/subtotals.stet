@@ -16,42 +16,43 @@ pub spec fn counts_toward(tree: Tree, lines: [Line], number: Text, top: Int) -> 
 }
 
 // **An entry counts once in its own line and in each line above that, and in no other.**
-pub proof fn are_sums_of_entries(tree: Tree, entries: [Entry], top: Size, side: Side) {
-  require top < tree.accounts.size
+pub proof fn are_sums_of_entries(
+  tree: Tree,
+  entries: [Entry],
+  report: Report,
+  top: Size,
+  side: Side,
+) {
+  require report.is_of(tree, entries) and top < tree.accounts.size
 
-  claim if Report(tree, entries) returns report {
-    report.lines[top].total.on(side)
-      == entries.sum(entry => if counts_toward(tree, report.lines, entry.account, top) {
-        entry.amount.on(side)
-      } else {
-        0
-      })
-  }
-
-  if Report(tree, entries) returns report {
-    are_sums_of_rows(tree.shape, report.lines, top, side)
-    numbers = tree.accounts.map(account => Text(account.number))
-    sum_by_account(numbers, entries, side, number => counts_toward(tree, report.lines, number, top))
-    prove every row, number in numbers {
-      counts_toward(tree, report.lines, number, top)
-        == is_within(tree.shape, report.lines, row, top)
-    }
-
-    prove every entry in entries {
-      if counts_toward(tree, report.lines, entry.account, top) { numbers.has(entry.account) }
-    }
-
-    prove range_list(0, numbers.size).sum(row => if is_within(tree.shape, report.lines, row, top) {
-      own_at(report.lines, row, side)
+  claim report.lines[top].total.on(side)
+    == entries.sum(entry => if counts_toward(tree, report.lines, entry.account, top) {
+      entry.amount.on(side)
     } else {
       0
     })
-      == numbers.sum(number => if counts_toward(tree, report.lines, number, top) {
-        entered(entries, number, side)
-      } else {
-        0
-      })
+
+  are_sums_of_rows(tree.shape, report.lines, top, side)
+  numbers = tree.accounts.map(account => Text(account.number))
+  sum_by_account(numbers, entries, side, number => counts_toward(tree, report.lines, number, top))
+  prove every row, number in numbers {
+    counts_toward(tree, report.lines, number, top) == is_within(tree.shape, report.lines, row, top)
   }
+
+  prove every entry in entries {
+    if counts_toward(tree, report.lines, entry.account, top) { numbers.has(entry.account) }
+  }
+
+  prove range_list(0, numbers.size).sum(row => if is_within(tree.shape, report.lines, row, top) {
+    own_at(report.lines, row, side)
+  } else {
+    0
+  })
+    == numbers.sum(number => if counts_toward(tree, report.lines, number, top) {
+      entered(entries, number, side)
+    } else {
+      0
+    })
 }
 
 pub spec fn own_at(lines: [Line], row: Int, side: Side) -> Money {
