@@ -1,9 +1,13 @@
 // Compares the new report with the old function's, and traces each difference to its causes.
-import ./books { Money, Side }
+part proofs/differences
+
+import ./books { Entry, Money, Side }
 import ./outline { Item }
 import ./prefixes
-import ./report { Report }
-import ./rollup
+import ./report { Flag, Report, entered }
+import ./rollup { Line }
+import ./shape { Shape }
+import ./subtotals { counts_toward, is_within }
 import ./tree { Tree }
 
 // Why an account counts toward a line in only one of the two reports.
@@ -30,14 +34,49 @@ pub type Difference {
 // How a line's two sets of accounts differ. Both amounts are debits less credits.
 data Trail { by_prefix: Money = 0, moves: List<(Text, Move, Money)> = [] }
 
+// Why an account counts toward a line in only one of the reports, or none if it's both or neither.
+spec fn move_of(tree: Tree, lines: [Line], number: Text, line: Int) -> Move? {
+  by_prefix = is_under_prefix(tree, number, line)
+  found = tree.accounts.find_where(account => account.number == number)
+  if found is some(row) and tree.shape.has_place(row) {
+    is_declared = tree.shape.leads_to(tree.shape.nodes.map(node => node.parent.target()), row, line)
+    if is_within(tree.shape, lines, row, line) == by_prefix { return none }
+    if by_prefix {
+      return if is_declared { :reversed_out } else { :declared_elsewhere }
+    }
+
+    return if is_declared { :declared_here } else { :reversed_in }
+  }
+
+  if by_prefix { :unplaced } else { none }
+}
+
+spec fn is_under_prefix(tree: Tree, number: Text, line: Int) -> Bool {
+  tree.accounts.get(line) is some(account) and number.starts_with(account.number)
+}
+
+spec fn net_of(entries: [Entry], number: Text) -> Money {
+  entered(entries, number, :debit) - entered(entries, number, :credit)
+}
+
+// What a move adds to a line, as debits less credits.
+spec fn gain(move: Move, net: Money) -> Money {
+  if move is :declared_here | :reversed_in { net } else { -net }
+}
+
 // `before` has the old function's amount for each of the tree's rows.
-pub fn find(tree: Tree, report: Report, before: [Money]) -> List<Difference> {
+pub fn find(
+  tree: Tree,
+  entries: ProofOnly<List<Entry>>,
+  report: Report,
+  before: [Money],
+) -> List<Difference> {
   require before.size == tree.accounts.size
-  proved require rollup.fits(tree.shape, report.lines)
+  proved require report.is_of(tree, entries)
 
   var shown = List<Item?>.filled(before.size, none)
   for item in outline.items(tree, report) { shown[item.row] = item }
-  between(tree, before, shown, trails(tree, report))
+  between(tree, before, shown, trails(tree, entries, report))
 }
 
 fn between(tree: Tree, before: [Money], shown: [Item?], trails: [Trail]) -> List<Difference> {
@@ -88,49 +127,190 @@ fn steps_to(shown: Item?, old_side: Side, trail: Trail) -> List<Step> {
 }
 
 // Follows each account up through both reports, and returns a trail for each of the tree's rows.
-fn trails(tree: Tree, report: Report) -> List<Trail> {
+fn trails(tree: Tree, entries: ProofOnly<List<Entry>>, report: Report) -> List<Trail> {
+  proved require report.is_of(tree, entries)
+
+  claim result.size == tree.accounts.size
+  claim every line, trail in result { trail.is_of(tree, entries, report.lines, line) }
+
+  shown_under = report.lines.map(line => line.under)
+  declared_under = tree.shape.nodes.map(node => node.parent.target())
   var found = List.filled(tree.accounts.size, Trail {})
+  spec var followed = List<Text>()
   for row, account in tree.accounts {
-    net = report.lines[row].own.balance(:debit)
-    if net == 0 or not tree.shape.has_place(row) { continue }
-    old_rows = rows_by_prefix(tree, account.number)
-    new_rows = path_from(row, at => report.lines[at].under)
-    declared_rows = path_from(row, at => tree.shape.nodes[at].parent.target())
-    for at in old_rows {
-      found[at].by_prefix += net
-      if new_rows.has(at) { continue }
-      move: Move = if declared_rows.has(at) { :reversed_out } else { :declared_elsewhere }
-      found[at].moves.push((account.number, move, -net))
+    invariant are_trails(found, tree, entries, report.lines, followed)
+    invariant every at, each in tree.accounts {
+      followed.has(each.number) == (at < row and tree.shape.has_place(at))
     }
 
-    for at in new_rows {
-      if old_rows.has(at) { continue }
-      move: Move = if declared_rows.has(at) { :declared_here } else { :reversed_in }
-      found[at].moves.push((account.number, move, net))
+    invariant every number in followed { tree.accounts.any(each => each.number == number) }
+
+    if not tree.shape.has_place(row) { continue }
+    spec earlier = found
+    net = report.lines[row].own.balance(:debit)
+    prove net == net_of(entries, account.number)
+    if net != 0 {
+      old_rows = rows_by_prefix(tree, account.number)
+      new_rows = path_from(tree.shape, row, shown_under)
+      declared_rows = path_from(tree.shape, row, declared_under)
+      add_placed(edit found, account.number, net, old_rows, new_rows, declared_rows)
     }
+
+    prove tree.accounts.find_where(each => each.number == account.number) == row
+    prove every line, trail in found {
+      trail.adds(earlier[line], tree, entries, report.lines, line, account.number)
+    }
+
+    proof follow_one_more(earlier, found, tree, entries, report.lines, followed, account.number)
+    spec followed = followed + [account.number]
   }
 
-  for flag in report.flags {
+  spec placed = followed
+  for at, flag in report.flags {
+    invariant are_trails(found, tree, entries, report.lines, followed)
+    invariant followed == placed + report.flags[..at].map(each => each.number)
+
+    spec earlier = found
     net = flag.amount.balance(:debit)
-    if net == 0 { continue }
-    for at in rows_by_prefix(tree, flag.number) {
-      found[at].by_prefix += net
-      found[at].moves.push((flag.number, :unplaced, -net))
+    prove net == net_of(entries, flag.number)
+    if net != 0 {
+      add_unplaced(edit found, flag.number, net, rows_by_prefix(tree, flag.number))
     }
+
+    prove every row, account in tree.accounts {
+      account.number != flag.number or not tree.shape.has_place(row)
+    }
+
+    prove every line, trail in found {
+      trail.adds(earlier[line], tree, entries, report.lines, line, flag.number)
+    }
+
+    prove not followed.has(flag.number)
+    proof follow_one_more(earlier, found, tree, entries, report.lines, followed, flag.number)
+    spec followed = followed + [flag.number]
+  }
+
+  prove every flag in report.flags { followed.has(flag.number) }
+  prove every account in tree.accounts { followed.has(account.number) }
+  prove every entry in entries { followed.has(entry.account) }
+  prove every line, trail in found { trail.is_of(tree, entries, report.lines, line) } by {
+    followed_all(trail, tree, entries, report, line, followed)
   }
 
   found
 }
 
+fn add_placed(
+  edit found: List<Trail>,
+  number: Str,
+  net: Money,
+  old_rows: Set<Size>,
+  new_rows: Set<Size>,
+  declared_rows: Set<Size>,
+) {
+  claim found.size == (old found).size
+  claim every at, trail in found {
+    trail.by_prefix == (old found)[at].by_prefix + (if old_rows.has(at) { net } else { 0 })
+      and trail.has_moved(
+        (old found)[at],
+        number,
+        move_between(old_rows.has(at), new_rows.has(at), declared_rows.has(at)),
+        net,
+      )
+  }
+
+  for at in old_rows {
+    invariant every line, trail in found {
+      is_done = old_rows.has(line) and not _rest.has(line)
+      trail.by_prefix == (old found)[line].by_prefix + (if is_done { net } else { 0 })
+        and trail.has_moved(
+          (old found)[line],
+          number,
+          if is_done {
+            move_between(true, new_rows.has(line), declared_rows.has(line))
+          } else {
+            none
+          },
+          net,
+        )
+    }
+
+    found[at].by_prefix += net
+    if new_rows.has(at) { continue }
+    move: Move = if declared_rows.has(at) { :reversed_out } else { :declared_elsewhere }
+    found[at].moves.push((number, move, -net))
+  }
+
+  for at in new_rows {
+    invariant every line, trail in found {
+      trail.by_prefix == (old found)[line].by_prefix + (if old_rows.has(line) { net } else { 0 })
+        and trail.has_moved(
+          (old found)[line],
+          number,
+          if old_rows.has(line) or not _rest.has(line) {
+            move_between(old_rows.has(line), new_rows.has(line), declared_rows.has(line))
+          } else {
+            none
+          },
+          net,
+        )
+    }
+
+    if old_rows.has(at) { continue }
+    move: Move = if declared_rows.has(at) { :declared_here } else { :reversed_in }
+    found[at].moves.push((number, move, net))
+  }
+}
+
+fn add_unplaced(edit found: List<Trail>, number: Str, net: Money, old_rows: Set<Size>) {
+  claim found.size == (old found).size
+  claim every at, trail in found {
+    trail.by_prefix == (old found)[at].by_prefix + (if old_rows.has(at) { net } else { 0 })
+      and trail.has_moved(
+        (old found)[at],
+        number,
+        if old_rows.has(at) { :unplaced } else { none },
+        net,
+      )
+  }
+
+  for at in old_rows {
+    invariant every line, trail in found {
+      is_done = old_rows.has(line) and not _rest.has(line)
+      trail.by_prefix == (old found)[line].by_prefix + (if is_done { net } else { 0 })
+        and trail.has_moved((old found)[line], number, if is_done { :unplaced } else { none }, net)
+    }
+
+    found[at].by_prefix += net
+    found[at].moves.push((number, :unplaced, -net))
+  }
+}
+
 fn rows_by_prefix(tree: Tree, number: Str) -> Set<Size> {
+  claim every row, account in tree.accounts {
+    result.has(row) == number.starts_with(account.number)
+  }
+
   Set.of(prefixes.of(number).filter_map(prefix => tree.find(prefix)))
 }
 
-fn path_from(row: Size, above: fn(Size) -> Size?) -> Set<Size> {
+fn path_from(shape: Shape, row: Size, above: [Size?]) -> Set<Size> {
+  proved require shape.has_place(row)
+  proved require every at, next in above {
+    if shape.has_place(at) and next is some(up) { shape.rank(up) < shape.rank(at) }
+  }
+
+  claim every top in 0..above.size { result.has(top) == shape.leads_to(above, row, top) }
+
   var path = Set<Size>(), next: Size? = row
   while next is some(at) {
+    invariant every top in 0..above.size {
+      shape.leads_to(above, row, top)
+        == (path.has(top) or (next is some(rest) and shape.leads_to(above, rest, top)))
+    }
+
     path.add(at)
-    next = above(at)
+    next = above[at]
   }
 
   path

@@ -6,7 +6,7 @@ import ./samples { Numbering, Posting, Rows }
 import ./slow { Model }
 
 fn compared(tree: Tree, entries: [Entry]) -> List<Difference> {
-  find(tree, Report(tree, entries), legacy.amounts(tree.chart(), entries))
+  find(tree, proof_only(entries), Report(tree, entries), legacy.amounts(tree.chart(), entries))
 }
 
 fn traced(rows: [Str], entries: [Entry]) -> List<(Text, Cause, Money)> {
@@ -55,7 +55,8 @@ test "what has no place is traced, whether or not the tree lists it" {
 
 test "an old amount that the prefixes don't account for is called unexplained" {
   tree = tree_of(["1,,section,,debit,"])
-  found = find(tree, Report(tree, [debit("1", 5)]), [5.01])
+  entries: List<Entry> = [debit("1", 5)]
+  found = find(tree, proof_only(entries), Report(tree, entries), [5.01])
   expect found.map(difference => difference.steps)
     == [[Step { cause: :unexplained, effect: -0.01 }]]
 }

@@ -62,7 +62,7 @@ fn run(command: Command) -> Outcome {
 
 fn compare(tree: Tree, entries: [Entry]) -> Outcome {
   report = Report(tree, entries)
-  found = differences.find(tree, report, legacy.amounts(tree.chart(), entries))
+  found = differences.find(tree, proof_only(entries), report, legacy.amounts(tree.chart(), entries))
   var warnings = flag_warnings(report)
   if not found.is_empty() {
     warnings.push("{found.size.with_noun("line differs", "lines differ")} from the old report")
