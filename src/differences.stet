@@ -2,7 +2,7 @@
 part proofs/differences
 
 import ./books { Entry, Money, Side }
-import ./outline { Item }
+import ./outline { Item, balance_of }
 import ./prefixes
 import ./report { Flag, Report, entered }
 import ./rollup { Line }
@@ -64,6 +64,56 @@ spec fn gain(move: Move, net: Money) -> Money {
   if move is :declared_here | :reversed_in { net } else { -net }
 }
 
+// Whether a step says something true of a line, whose amount in the old report was `before`.
+spec fn Step.is_true(
+  self,
+  tree: Tree,
+  entries: [Entry],
+  lines: [Line],
+  row: Size,
+  before: Money,
+) -> Bool {
+  account = tree.accounts.get(row) else return false
+  by_prefix = prefixes.old_amount(account.number, entries)
+  side = rollup.side_shown(tree.shape, lines, row)
+  match @cause {
+    :account(number, move) => {
+      amount = gain(move, net_of(entries, number))
+      tree.shape.has_place(row)
+        and move_of(tree, lines, number, row) == move
+        and @effect == if side == :debit { amount } else { -amount }
+    }
+    :shown_as(new_side) => tree.shape.has_place(row)
+      and side == new_side
+      and (new_side is :credit) != prefixes.is_credit(account.number)
+      and @effect == by_prefix * -2
+    :line_unplaced => not tree.shape.has_place(row) and @effect == -by_prefix
+    :unexplained => before != by_prefix and @effect == by_prefix - before
+  }
+}
+
+// Whether the steps are all true, give no cause twice, and name every account that has moved.
+spec fn Difference.is_traced(self, tree: Tree, entries: [Entry], lines: [Line]) -> Bool {
+  (every step in @steps { step.is_true(tree, entries, lines, @row, @before) })
+    and @steps.all_distinct(step => step.cause)
+    and every entry in entries {
+      if tree.shape.has_place(@row)
+          and net_of(entries, entry.account) != 0
+          and move_of(tree, lines, entry.account, @row) is some(move) {
+        @steps.any(step => step.cause == :account(entry.account, move))
+      }
+    }
+}
+
+// Whether an amount is a row's Balance in the new report, or none if it has no place there.
+spec fn is_balance(amount: Money?, tree: Tree, report: Report, row: Size) -> Bool {
+  if tree.shape.has_place(row) {
+    amount is some(shown) and shown == balance_of(tree, report, row)
+  } else {
+    amount is none
+  }
+}
+
 // `before` has the old function's amount for each of the tree's rows.
 pub fn find(
   tree: Tree,
@@ -74,35 +124,88 @@ pub fn find(
   require before.size == tree.accounts.size
   proved require report.is_of(tree, entries)
 
-  var shown = List<Item?>.filled(before.size, none)
-  for item in outline.items(tree, report) { shown[item.row] = item }
-  between(tree, before, shown, trails(tree, entries, report))
-}
-
-fn between(tree: Tree, before: [Money], shown: [Item?], trails: [Trail]) -> List<Difference> {
-  // **A line is listed if its amount differs, and only then.**
+  // **A line is listed once if its amount differs, and only then.**
+  claim result.all_distinct(difference => difference.row)
   claim every row, amount in before {
-    shown[row]?.balance == amount or result.any(difference => difference.row == row)
+    is_balance(amount, tree, report, row) or result.any(difference => difference.row == row)
   }
 
   claim every difference in result {
     difference.row < before.size
       and difference.before == before[difference.row]
-      and difference.after == shown[difference.row]?.balance
+      and is_balance(difference.after, tree, report, difference.row)
       and difference.after != difference.before
   }
 
+  // **Each cause has the right account, reason and amount.** All that's ever unexplained is how far
+  // the Python is from prefixes.old_amount.
+  claim every difference in result { difference.is_traced(tree, entries, report.lines) }
+
+  shown = items_by_row(tree, report)
   var found = List<Difference>()
-  for row, amount in before {
-    after = shown[row]?.balance
-    if after == amount { continue }
-    var steps = steps_to(shown[row], prefixes.side(tree.accounts[row].number), trails[row])
-    rest = (after else 0) - amount - steps.sum(step => step.effect)
-    if rest != 0 { steps.push(Step { cause: :unexplained, effect: rest }) }
-    found.push(Difference { row, before: amount, after, steps })
+  for row, trail in trails(tree, entries, report) {
+    invariant every difference in found {
+      difference.row < row and difference.is_traced(tree, entries, report.lines)
+    }
+
+    if shown[row]?.balance == before[row] { continue }
+    found.push(trace_line(tree, entries, report, row, before[row], shown[row], trail))
   }
 
   found
+}
+
+fn items_by_row(tree: Tree, report: Report) -> List<Item?> {
+  proved require rollup.fits(tree.shape, report.lines)
+
+  claim result.size == tree.accounts.size
+  claim every row, shown in result { is_item(shown, tree, report, row) }
+
+  var found = List<Item?>.filled(tree.accounts.size, none)
+  items = outline.items(tree, report)
+  for item in items {
+    invariant every row, shown in found {
+      if shown is some(each) { each.row == row and items.has(each) }
+    }
+
+    found[item.row] = item
+  }
+
+  found
+}
+
+fn trace_line(
+  tree: Tree,
+  entries: ProofOnly<List<Entry>>,
+  report: Report,
+  row: Size,
+  before: Money,
+  shown: Item?,
+  trail: Trail,
+) -> Difference {
+  proved require row < tree.accounts.size and report.lines.size == tree.accounts.size
+  proved require is_item(shown, tree, report, row) and trail.is_of(tree, entries, report.lines, row)
+
+  claim result.row == row and result.before == before and result.after == shown?.balance
+  claim result.is_traced(tree, entries, report.lines)
+
+  after = shown?.balance
+  var steps = steps_to(shown, prefixes.side(tree.accounts[row].number), trail)
+  proof old_amount_is_net(tree, entries, row)
+  prove (after else 0) - steps.sum(step => step.effect)
+    == prefixes.old_amount(tree.accounts[row].number, entries)
+  prove every step in steps {
+    step.cause is not :unexplained and step.is_true(tree, entries, report.lines, row, before)
+  }
+
+  prove steps.all_distinct(step => step.cause)
+  prove every each in trail.moves {
+    shown is none or steps.any(step => step.cause == :account(each.0, each.1))
+  }
+
+  rest = (after else 0) - before - steps.sum(step => step.effect)
+  if rest != 0 { steps.push(Step { cause: :unexplained, effect: rest }) }
+  Difference { row, before, after, steps }
 }
 
 fn on_side(side: Side, debits_less_credits: Money) -> Money {
@@ -119,7 +222,23 @@ fn steps_to(shown: Item?, old_side: Side, trail: Trail) -> List<Step> {
     steps.push(Step { cause: :shown_as(item.side), effect: -expected * 2 })
   }
 
-  for (number, move, amount) in trail.moves {
+  spec first = steps
+  for at, (number, move, amount) in trail.moves {
+    invariant steps.size == first.size + at and steps[..first.size] == first
+    invariant every done in 0..at {
+      each = trail.moves[done]
+      steps[first.size + done].cause == :account(each.0, each.1)
+        and steps[first.size + done].effect == if item.side is :debit { each.2 } else { -each.2 }
+    }
+
+    invariant steps.sum(step => step.effect)
+      == first.sum(step => step.effect)
+        + if item.side is :debit {
+          trail.moves[..at].sum(each => each.2)
+        } else {
+          -trail.moves[..at].sum(each => each.2)
+        }
+
     steps.push(Step { cause: :account(number, move), effect: on_side(item.side, amount) })
   }
 

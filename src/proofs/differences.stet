@@ -194,3 +194,19 @@ proof fn net_by_account(numbers: [Text], entries: [Entry], is_chosen: fn(Text) -
     == entries.sum(entry => if is_chosen(entry.account) { entry.amount.on(:debit) } else { 0 })
       - entries.sum(entry => if is_chosen(entry.account) { entry.amount.on(:credit) } else { 0 })
 }
+
+spec fn is_item(shown: Item?, tree: Tree, report: Report, row: Size) -> Bool {
+  is_balance(shown?.balance, tree, report, row)
+    and if shown is some(item) {
+      item.side == rollup.side_shown(tree.shape, report.lines, row)
+    }
+}
+
+// The old function goes by each entry's first digit, which is that of every line it counts toward.
+proof fn old_amount_is_net(tree: Tree, entries: [Entry], line: Size) {
+  require line < tree.accounts.size
+
+  spec net = net_by_prefix(tree, entries, line)
+  claim prefixes.old_amount(tree.accounts[line].number, entries)
+    == if prefixes.is_credit(tree.accounts[line].number) { -net } else { net }
+}
