@@ -14,10 +14,24 @@ EntryRow is csv.Csv
 
 fn bad_line(line: Int, problem: Str) -> BadSheet { BadSheet { message: "line {line}: {problem}" } }
 
+// This goes by the header, since a memo in a later row can be full of any separator. If none gives
+// the header its columns, the guess only chooses how the file is refused.
+fn separator_of<T: csv.Csv>(text: Str) -> csv.Separator {
+  candidates: [csv.Separator; 4] = [',', ';', '\t', '|']
+  for separator in candidates {
+    reader = csv.named_reader(text, separator) catch _ { continue }
+    if csv.column_names<T>().all(column => reader.names.any(name => name.trim() == column)) {
+      return separator
+    }
+  }
+
+  csv.guess_separator(text)
+}
+
 // Passes each record to `handle`, with the line that it starts on.
 fn each_record<T: csv.Csv + Owned>(text: Str, handle: fn(T, Int) fails BadSheet) {
   // Brazilian spreadsheets write 1,50 between semicolons, and Mexican ones 1.50 between commas.
-  separator = csv.guess_separator(text)
+  separator = separator_of<T>(text)
   options = csv.RecordOptions {
     trim_cells: true,
     decimal_mark: if separator == ';' { :comma } else { :point },

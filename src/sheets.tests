@@ -1,4 +1,6 @@
+import random
 import ./helpers { credit, debit }
+import ./samples { Id, Numbering, Rows }
 
 fn refusal_of_entries(rows: Str) -> Text {
   _ = read_entries("account,debit,credit\n{rows}") catch e { return e.message }
@@ -46,4 +48,165 @@ test "a chart can't list a number twice" {
 
 test "spaces around a column's name are ignored, as they are around a cell" {
   expect read_entries("account, debit, credit\n601, , 4\n") == [credit("601", 4)]
+}
+
+test "other separators in a memo or a column's name don't get a file refused" {
+  expect read_entries("account,debit,credit,memo\n1,5,,\";\n;\n;|\"") == [debit("1", 5)]
+  expect read_chart("number,name\n1,\"a\t\n\t\n\tz\"")
+    == [Listing { number: "1", name: "a\t\n\t\n\tz" }]
+  expect read_entries("account;debit;credit;a, b, c, d, e\n1;1,5;;x\n") == [debit("1", 1.50)]
+}
+
+test "tabs and bars separate cells too" {
+  expect read_entries("account,debit,credit\n1,1.5,\n".replace(",", each("\t", "|")))
+    == [debit("1", 1.50)]
+}
+
+// The ways that spreadsheets write the same table. The seed chooses the order of the columns.
+data Dialect {
+  has_semicolons: Bool,
+  has_crlf: Bool,
+  has_mark: Bool,
+  ends_last_line: Bool,
+  quotes_all: Bool,
+  pads: Bool,
+  seed: u8,
+}
+
+// This doesn't use the csv package, so that the reader isn't tested against itself. An empty row
+// becomes an empty line.
+fn Dialect.write(self, rows: [List<Text>]) -> Text {
+  var columns = List.filled_by(rows[0].size, column => column), rng = random.new(@seed)
+  rng.shuffle(edit columns)
+  separator = if @has_semicolons { ";" } else { "," }
+  ending = if @has_crlf { "\r\n" } else { "\n" }
+  lines = rows.map(
+    row => columns.filter_map(column => row.get(column).map(cell => @cell(cell))).join(separator)
+  )
+  (if @has_mark { "\u{feff}" } else { "" })
+    + lines.join(ending)
+    + if @ends_last_line { ending } else { "" }
+}
+
+fn Dialect.cell(self, text: Str) -> Text {
+  padded = if @pads { " {text} " } else { Text(text) }
+  separator: u8 = if @has_semicolons { ';' } else { ',' }
+  if @quotes_all or text.bytes.any(byte => byte == separator or byte is '"' | '\r' | '\n') {
+    `"` + padded.replace(`"`, `""`) + `"`
+  } else {
+    padded
+  }
+}
+
+fn Dialect.amount(self, cents: i32?) -> Text {
+  some(signed) = cents else return ""
+  size = Int(signed).abs()
+  fraction = if size % 100 == 0 {
+    ""
+  } else if @has_semicolons {
+    ",{(size % 100).zero_pad(2)}"
+  } else {
+    ".{(size % 100).zero_pad(2)}"
+  }
+
+  "{if signed < 0 { "-" } else { "" }}{size / 100}{fraction}"
+}
+
+// A memo is made of these, since they could be taken for the end of a cell or a row.
+table Piece | text: Str {
+  word      | "año"
+  comma     | ", "
+  semicolon | ";"
+  bar       | "|"
+  tab       | "\t"
+  quote     | "\""
+  new_line  | "\n"
+  row       | "\n1,2,3,4\n1;2;3;4\n"
+}
+
+fn memo(pieces: [Piece]) -> Text { pieces.map(piece => piece.text).join("") }
+
+data Written { account: Id, debit: i32?, credit: i32?, memo: List<Piece> }
+type FileRow = entry(Written) | twice(Written) | empty_line | empty_cells
+
+fn entry_rows(rows: [FileRow], dialect: Dialect) -> List<List<Text>> {
+  var cells: List<List<Text>> = [["account", "debit", "credit", "memo"]]
+  for row in rows {
+    if row is :empty_line { cells.push([]) }
+    if row is :empty_cells { cells.push(["", "", "", ""]) }
+    for each in written_in(row) {
+      cells.push([
+        Numbering.mexican.number(each.account),
+        dialect.amount(each.debit),
+        dialect.amount(each.credit),
+        memo(each.memo),
+      ])
+    }
+  }
+
+  cells
+}
+
+fn written_in(row: FileRow) -> List<Written> {
+  match row {
+    :entry(written) => [written]
+    :twice(written) => [written, written]
+    :empty_line | :empty_cells => []
+  }
+}
+
+test "each row of the entries file becomes one entry" (rows: List<FileRow>, dialect: Dialect) {
+  expected = rows.flat_map(row => written_in(row)).map(each => Entry {
+    account: Numbering.mexican.number(each.account),
+    amount: Turnover {
+      debits: Money.units(each.debit else 0),
+      credits: Money.units(each.credit else 0),
+    },
+  })
+
+  expect read_entries(dialect.write(entry_rows(rows, dialect))) == expected
+}
+
+test "a row that can't be read is never skipped, wherever it is" (
+  before: List<FileRow>,
+  after: List<FileRow>,
+  dialect: Dialect,
+) {
+  bad: List<Text> = each(
+    ["", "5", "", ""],
+    ["", "", "", "no account"],
+    ["102", "five", "", ""],
+    ["102", "", "1.234,567", ""],
+    ["102", "5"],
+  )
+  above = entry_rows(before, dialect)
+  line = Dialect { ..dialect, ends_last_line: true }.write(above).count("\n") + 1
+  text = dialect.write(above + [bad] + entry_rows(after, dialect)[1..])
+  expect read_entries(text) fails BadSheet { message } and message.ends_with("line {line}")
+}
+
+test "each row of a tree's file becomes one account, and one row of its chart" (
+  rows: Rows,
+  name: List<Piece>,
+  dialect: Dialect,
+) {
+  accounts = samples.tree(rows, each(Numbering.all)).accounts
+    .map(account => Account { ..account, name: "a{memo(name)}z" })
+  var cells: List<List<Text>> = [["number", "name", "kind", "parent", "side", "when_reversed"]]
+  for each in accounts {
+    cells.push([
+      each.number,
+      each.name,
+      each.kind.name,
+      each.parent else "",
+      each.side.name,
+      each.when_reversed else "",
+    ])
+  }
+
+  tree = read_tree(dialect.write(cells))
+  expect tree.accounts == accounts
+  expect read_chart(dialect.write(cells))
+    == accounts.map(each => Listing { number: each.number, name: each.name })
+  expect read_tree(write_tree(tree)).accounts == accounts
 }
