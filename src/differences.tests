@@ -108,8 +108,7 @@ test "each cause has the model's account, reason and amount" (rows: Rows, postin
   found = compared(tree, entries)
   for row, before in legacy.amounts(tree.chart(), entries) {
     line = tree.accounts[row].number
-    after = model.side(line)
-      .map(side => model.debits_less_credits(line) * if side is :debit { 1 } else { -1 })
+    after = model.balance(line)
     listed = found.filter(difference => difference.row == row)
     expect listed.map(
       difference => (difference.before, difference.after, in_any_order(difference.steps))

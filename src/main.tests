@@ -1,5 +1,9 @@
 // These tests run the real main, and the real Python, on a simulated machine.
 import server/scenarios { CommandResult, read_file, run_command, write_file }
+import ./columns
+import ./samples { Numbering, Posting, Rows }
+import ./slow { Model }
+import ./tree { Account }
 
 const examples: [(Str, [u8])] = embed "../examples/"
 
@@ -171,5 +175,77 @@ test "a failure in the Python is reported, and isn't taken for a match" with sce
       exit_code: 3,
       stderr: "totals: the old function failed: it gave no amount for 1\n",
     }
+  })
+}
+
+// Writes generated books to the files `tree` and `entries`, with cents and thousands in them.
+fn with_books(rows: Rows, postings: [Posting], numbering: Numbering, scene: fn(Model)) {
+  tree = samples.tree(rows, numbering)
+  entries = samples.entries(postings, numbering, unit: 456.07)
+  scenarios.run(main, autostart: false, () => {
+    write_file("tree", sheets.write_tree(tree))
+    lines = entries.map(entry => "{entry.account},{entry.amount.debits},{entry.amount.credits}\n")
+    write_file("entries", "account,debit,credit\n" + lines.join(""))
+    scene(Model { accounts: tree.accounts, entries })
+  })
+}
+
+fn turnover(entries: [Entry]) -> Text {
+  debits = entries.sum(entry => entry.amount.debits)
+  "Debits={debits} Credits={entries.sum(entry => entry.amount.credits)}"
+}
+
+fn lines_from(model: Model, account: Account, depth: Int) -> List<Text> {
+  number = account.number
+  note: Text = if model.is_moved(account) {
+    " Note=changed sides" + (account.parent.map(parent => ", from {parent}") else "")
+  } else {
+    match account.kind {
+      :section => " Note={account.side.name}"
+      :offset => " Note=offset"
+      :line => ""
+    }
+  }
+
+  balance = model.balance(number) else panic("it's under a section")
+  figures = "{turnover(model.entries_in(number))} Balance={balance}"
+  own: List<Text> = ["Number={number} Indent={depth * 2} Name={account.name} {figures}{note}"]
+  own + model.shown_under(number).flat_map(child => lines_from(model, child, depth + 1))
+}
+
+test "report prints each of the model's figures in its row and column" (
+  rows: Rows,
+  postings: List<Posting>,
+  numbering: Numbering,
+) with scenarios {
+  with_books(each(rows, samples.connected(rows)), postings, numbering, model => {
+    var expected = model.sections().flat_map(section => lines_from(model, section, 0))
+    unplaced = model.numbers().filter(number => not model.has_place(number))
+    for number in unplaced {
+      listed = model.accounts.first_where(account => account.number == number)
+      name = listed.map(account => " Indent=0 Name={account.name}") else ""
+      expected.push("Number={number}{name} {turnover(model.entries_in(number))} Note=NO PLACE")
+    }
+
+    expected.push("Indent=0 Name=Grand total {turnover(model.entries)}")
+    result = run_command("report tree entries")
+
+    // The reason for a flag follows a colon, and tree.tests has those.
+    expect columns.read(result.stdout).map(row => Text(row.cut(':').0)) == expected
+    expect result.exit_code == if unplaced.is_empty() { 0 } else { 1 }
+  })
+}
+
+test "old prints each of the model's figures in its row" (
+  rows: Rows,
+  postings: List<Posting>,
+  numbering: Numbering,
+) with scenarios {
+  with_books(rows, postings, numbering, model => {
+    result = run_command("old tree entries")
+    expect result.exit_code == 0
+    expect columns.read(result.stdout) == model.accounts.map(
+      each => "Number={each.number} Indent=0 Name={each.name} Balance={model.old_amount(each.number)}"
+    )
   })
 }

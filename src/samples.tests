@@ -73,9 +73,9 @@ pub fn connected(rows: [Row]) -> List<Row> {
   found
 }
 
-pub fn entries(postings: [Posting], numbering: Numbering) -> List<Entry> {
+pub fn entries(postings: [Posting], numbering: Numbering, unit: Money = 1) -> List<Entry> {
   postings.map(posting => Entry {
     account: numbering.number(posting.account),
-    amount: Turnover { debits: Money(posting.debit), credits: Money(posting.credit) },
+    amount: Turnover { debits: unit * posting.debit, credits: unit * posting.credit },
   })
 }

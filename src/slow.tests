@@ -73,3 +73,17 @@ pub fn Model.sections(self) -> List<Account> {
 pub fn Model.side(self, number: Str) -> Side? {
   @sections().first_where(section => @counts_toward(number, section.number))?.side
 }
+
+// The entries that a line's Debits and Credits add up.
+pub fn Model.entries_in(self, line: Str) -> List<Entry> {
+  @entries.filter(entry => @counts_toward(entry.account, line))
+}
+
+pub fn Model.balance(self, line: Str) -> Money? {
+  @side(line).map(side => @debits_less_credits(line) * if side is :debit { 1 } else { -1 })
+}
+
+pub fn Model.old_amount(self, line: Str) -> Money {
+  net = @numbers().filter(number => number.starts_with(line)).sum(number => @own_net(number))
+  if line[0] is '2' | '3' { -net } else { net }
+}
