@@ -68,36 +68,6 @@ test "no difference from the real function is unexplained" (rows: Rows, postings
   }
 }
 
-// The steps that the slow model expects for a line whose amounts differ, in no particular order.
-fn expected_steps(model: Model, line: Str, before: Money) -> List<Step> {
-  side = model.side(line) else return [Step { cause: :line_unplaced, effect: -before }]
-  var steps = List<Step>()
-  if (side is :credit) != (line[0] is '2' | '3') and before != 0 {
-    steps.push(Step { cause: :shown_as(side), effect: before * -2 })
-  }
-
-  for number in model.numbers() {
-    amount = model.own_net(number) * if side is :debit { 1 } else { -1 }
-    counts_now = model.counts_toward(number, line)
-    if amount == 0 or counts_now == number.starts_with(line) { continue }
-    move = expected_move(model.has_place(number), model.is_declared_under(number, line), counts_now)
-    steps.push(Step {
-      cause: :account(number, move),
-      effect: if counts_now { amount } else { -amount },
-    })
-  }
-
-  steps
-}
-
-table expected_move(has_place: Bool, is_declared_under: Bool, counts_now: Bool) -> Move {
-  false | _     | _     => :unplaced
-  true  | true  | true  => :declared_here
-  true  | true  | false => :reversed_out
-  true  | false | true  => :reversed_in
-  true  | false | false => :declared_elsewhere
-}
-
 fn in_any_order(steps: [Step]) -> List<Text> { steps.map(step => "{step}").sorted() }
 
 test "each cause has the model's account, reason and amount" (rows: Rows, postings: List<Posting>) {
@@ -116,7 +86,7 @@ test "each cause has the model's account, reason and amount" (rows: Rows, postin
       == if after == before {
         []
       } else {
-        [(before, after, in_any_order(expected_steps(model, line, before)))]
+        [(before, after, in_any_order(model.steps(line, before)))]
       }
   }
 }

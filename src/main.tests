@@ -249,3 +249,60 @@ test "old prints each of the model's figures in its row" (
     )
   })
 }
+
+fn wording(cause: differences.Cause) -> Text {
+  match cause {
+    :account(number, :declared_here) => "{number} belongs here, by the tree"
+    :account(number, :declared_elsewhere) => "{number} only shares the prefix"
+    :account(number, :reversed_in) => "{number} came here by changing sides"
+    :account(number, :reversed_out) => "{number} left by changing sides"
+    :account(number, :unplaced) => "{number} has no place"
+    :shown_as(side) => "now shown on the {side.name} side"
+    :line_unplaced => "this line has no place"
+    :unexplained => panic("the model explains everything")
+  }
+}
+
+// Returns each line's row with its causes' rows, which may be printed in any order.
+fn grouped(rows: [Text]) -> List<List<Text>> {
+  var groups = List<List<Text>>()
+  for row in rows {
+    if row.starts_with("Number=") { groups.push([]) }
+    groups[groups.size - 1].push(row)
+  }
+
+  groups.map(group => group.sorted())
+}
+
+test "compare prints each of the model's differences in its row and column" (
+  rows: Rows,
+  postings: List<Posting>,
+  numbering: Numbering,
+) with scenarios {
+  with_books(each(rows, samples.connected(rows)), postings, numbering, model => {
+    differing =
+      model.accounts.filter(each => model.balance(each.number) != model.old_amount(each.number))
+    var expected = List<Text>()
+    for account in differing {
+      before = model.old_amount(account.number)
+      after = model.balance(account.number).map(amount => amount.text()) else "no place"
+      expected.push("Number={account.number} Indent=0 Name={account.name} Old={before} New={after}")
+      for step in model.steps(account.number, before) {
+        expected.push("Indent=2 Name={wording(step.cause)} Change={step.effect}")
+      }
+    }
+
+    result = run_command("compare tree entries")
+    printed = if result.stdout.starts_with("Number") { columns.read(result.stdout) } else { [] }
+    expect grouped(printed) == grouped(expected)
+
+    unplaced = model.numbers().filter(number => not model.has_place(number))
+    flagged =
+      result.stdout.lines().filter_map(line => line.cut(':').0.strip_prefix("NO PLACE for "))
+    expect flagged.map(number => Text(number)) == unplaced
+
+    count = model.accounts.size
+    expect result.stdout.ends_with("old report: {count - differing.size} of {count}\n")
+    expect result.exit_code == if differing.is_empty() and unplaced.is_empty() { 0 } else { 1 }
+  })
+}

@@ -1,6 +1,7 @@
 // A slow model of the report, which works from the accounts' numbers by recursion. It shares no
 // code with the real one.
 import ./books { Entry, Money, Side }
+import ./differences { Move, Step }
 import ./tree { Account }
 
 pub data Model { accounts: [Account], entries: [Entry] }
@@ -86,4 +87,34 @@ pub fn Model.balance(self, line: Str) -> Money? {
 pub fn Model.old_amount(self, line: Str) -> Money {
   net = @numbers().filter(number => number.starts_with(line)).sum(number => @own_net(number))
   if line[0] is '2' | '3' { -net } else { net }
+}
+
+// The steps for a line whose amounts differ, in no particular order.
+pub fn Model.steps(self, line: Str, before: Money) -> List<Step> {
+  side = @side(line) else return [Step { cause: :line_unplaced, effect: -before }]
+  var steps = List<Step>()
+  if (side is :credit) != (line[0] is '2' | '3') and before != 0 {
+    steps.push(Step { cause: :shown_as(side), effect: before * -2 })
+  }
+
+  for number in @numbers() {
+    amount = @own_net(number) * if side is :debit { 1 } else { -1 }
+    counts_now = @counts_toward(number, line)
+    if amount == 0 or counts_now == number.starts_with(line) { continue }
+    move = move_for(@has_place(number), @is_declared_under(number, line), counts_now)
+    steps.push(Step {
+      cause: :account(number, move),
+      effect: if counts_now { amount } else { -amount },
+    })
+  }
+
+  steps
+}
+
+table move_for(has_place: Bool, is_declared_under: Bool, counts_now: Bool) -> Move {
+  false | _     | _     => :unplaced
+  true  | true  | true  => :declared_here
+  true  | true  | false => :reversed_out
+  true  | false | true  => :reversed_in
+  true  | false | false => :declared_elsewhere
 }
