@@ -58,7 +58,7 @@ pub fn of(number: Str) -> List<Str> {
 }
 
 // Whether an account's parent is the longest of the other numbers that its own starts with.
-pub spec fn has_longest_prefix(account: Account, chart: [Listing]) -> Bool {
+spec fn has_longest_prefix(account: Account, chart: [Listing]) -> Bool {
   (account.kind is :section) == (account.parent is none)
     and (if account.parent is some(parent) {
       parent.size < account.number.size

@@ -30,7 +30,7 @@ spec fn home_of(account: Account, total: Turnover) -> Text? {
   }
 }
 
-pub spec fn total_of_sections(tree: Tree, lines: [Line], side: Side) -> Money {
+spec fn total_of_sections(tree: Tree, lines: [Line], side: Side) -> Money {
   range_list(0, lines.size).sum(row => {
     if tree.shape.has_place(row) and lines[row].under is none {
       lines[row].total.on(side)

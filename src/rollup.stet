@@ -47,7 +47,7 @@ pub spec fn is_added_up(shape: Shape, lines: [Line]) -> Bool {
 }
 
 // The row that another is shown under. The ranks are only there to show that a climb ends.
-pub spec fn row_above(shape: Shape, lines: [Line], row: Size) -> Size? {
+spec fn row_above(shape: Shape, lines: [Line], row: Size) -> Size? {
   if row < lines.size and lines[row].under is some(above) and shape.rank(above) < shape.rank(row) {
     above
   } else {

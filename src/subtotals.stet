@@ -55,7 +55,7 @@ pub proof fn are_sums_of_entries(
     })
 }
 
-pub spec fn own_at(lines: [Line], row: Int, side: Side) -> Money {
+spec fn own_at(lines: [Line], row: Int, side: Side) -> Money {
   if lines.get(row) is some(line) { line.own.on(side) } else { 0 }
 }
 
@@ -64,7 +64,7 @@ spec fn total_at(lines: [Line], row: Int, side: Side) -> Money {
 }
 
 // Add up the equation for each subtotal within `top`. Every one but its own is on both sides.
-pub proof fn are_sums_of_rows(shape: Shape, lines: [Line], top: Size, side: Side) {
+proof fn are_sums_of_rows(shape: Shape, lines: [Line], top: Size, side: Side) {
   require rollup.is_added_up(shape, lines) and top < lines.size
 
   claim lines[top].total.on(side)
