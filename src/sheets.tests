@@ -23,6 +23,11 @@ test "an amount is never rounded or guessed" {
     .contains("line 2")
 }
 
+test "the file's own decimal mark is never taken for a thousands mark" {
+  text = each("account,debit,credit\n1,1.500,\n", "account;debit;credit\n1;1,500;\n")
+  expect read_entries(text) == [debit("1", 1.50)]
+}
+
 test "an amount needs an account" { expect refusal_of_entries(",5,").contains("can't be blank") }
 
 test "a missing column is refused, even with no rows" {
