@@ -11,16 +11,23 @@
   lines under it along.
 - **Should an entry on an account that the chart doesn't list count toward its prefixes?** The old
   function counts 1.1.3 toward 1 and 1.1 even if the chart lacks it. We flag it instead, since
-  SPEC.md says to, so `check` finds that those lines differ. Adding it to the chart makes them match.
+  SPEC.md says to, so `check` finds that those lines differ. Adding it to the chart makes them
+  match.
+- **Should `1.500` be refused?** Between commas it's read as 1.50, and so is `1,500` between
+  semicolons, since that's the file's decimal mark. Someone who meant 1500 isn't told.
 
 ## Rules that must always hold
 1. Every account that takes entries counts exactly once in the grand total.
-2. Renumbering accounts without changing the tree never changes an amount.
-3. An account with no place in the report is flagged, and never silently left out.
+2. Renumbering accounts without changing the tree never changes an amount, even if the files are
+   then sorted again.
+3. An account with no place in the report is flagged, and never silently left out. Each account is
+   either shown once or flagged once.
 4. Every subtotal is the line's own entries plus the lines that are shown under it.
-5. A line changes sides when its balance reverses, and only then, and only if the tree says where to.
+5. A line changes sides when its balance reverses, and only then, and only if the tree says where
+   to.
 6. A tree that's derived from the old numbering gives the old report's amounts, less the entries on
-   accounts that its chart doesn't list, which are flagged. With no such entries, every line matches.
+   accounts that its chart doesn't list, which are flagged. With no such entries, every line
+   matches.
 7. Every difference from the old report is traced to the cent, or else is called unexplained.
 
 ## Other rules
@@ -38,6 +45,7 @@
   none. It marks no offsets and no changes of side, since the old numbering doesn't reveal them.
 - A comparison lists a line if its amount differs or it has no place. A line whose accounts differ
   but whose amount comes out the same counts as matching.
+- A file's separator is the comma, semicolon, tab or bar that gives its header the needed columns.
 - A blank amount is zero, and a negative one is allowed. One with a fraction of a cent or a
   thousands mark is refused. Debits and credits needn't balance.
 - The entries' amounts, without their signs, may add up to 10,000,000,000,000,000.00.

@@ -52,21 +52,53 @@ tree doesn't list it, if it needs a parent and has none, or if its `parent` or `
 to a missing line or round a loop. It's then listed with the reason, and counts in the grand total.
 
 ## What's proved
-For any tree and entries, once they've been read (src/report.stet):
-- The grand total's debits and credits are those of all the entries, each counted once.
-- Every subtotal is the account's own entries plus the lines directly under it.
-- Renumbering the accounts, with the tree's rows in the same order, changes no line's amounts and
-  no grand total.
-- Every account in the tree or the entries has a place or is flagged, with its own amounts.
-- A line that has a place is under its parent, unless its balance has reversed and it has a
-  `when_reversed`, and then it's under that.
+These hold for any tree and entries. The proofs begin once the files have been read, and are about
+runs that finish: a sum that overflowed would stop the program.
+
+**The report,** as far as the cells of its table (src/tree.stet, report.stet, subtotals.stet,
+outline.stet and layout.stet):
+- A tree is refused exactly when it contradicts itself. An account has a place exactly when it's a
+  section or its parent has one, and its `when_reversed`, if any, has one too.
+- Every account in the tree or the entries is either shown once or flagged once, and never both. A
+  flag has its account's own debits and credits.
+- The grand total's debits and credits are those of all the entries, each counted once. They're also
+  the sum of the sections and the flags.
+- Every subtotal is the account's own entries plus the lines directly under it. So an entry counts
+  once in its own line and in each line above that, and in no other.
+- A line is under its parent, unless its balance has reversed and it has a `when_reversed`, and then
+  it's under that. In the list of lines, that's the nearest one above it with a smaller depth.
+- A line's Balance is its subtotal on the side of the section that it ends up in.
+- The table has a row for each line, each flag and the grand total, with the figures under their
+  titles.
+
+**Renumbering** (src/renumbering.stet) changes no line's debits, credits or Balance, and not the
+grand total, in whatever order the rows of the two files then come. The same accounts are flagged,
+with the same amounts.
+
+**The old report.** Nothing is proved about the Python. These use `old_amount` in src/prefixes.stet,
+which says what we take it to compute.
+- In a derived tree every line has a place, and its Balance is the old amount, less any entries on
+  accounts that the chart doesn't list (src/derivation.stet).
+- A comparison finds a line, once, exactly when it has no place or its Balance isn't the Python's
+  amount. Each cause has the right account, reason and amount, and none comes twice. On a line that
+  has a place, every account that joined or left it with a balance is named (src/differences.stet).
+- The causes add up to the difference. All that's ever UNEXPLAINED is how far the Python's amount is
+  from `old_amount`.
 
 ## What's checked or only tested
-Every comparison checks that the causes it lists add up to the difference from the real Python's
-amount, and prints any remainder as UNEXPLAINED. Finding and naming the causes is only tested.
+Checked as it runs: every sum, for overflow, and on each line that differs, the Python's amount
+against `old_amount`, with any gap printed as UNEXPLAINED. The Python runs in a sandbox.
 
-Tests on generated books show that a derived tree matches the Python, and that nothing is left
-unexplained. They also compare the report with a slow model: which lines have a place, their order,
-and the sign of each balance. Reading the files and laying out the text are tested by examples.
-Nothing is proved about the Python, which runs in a sandbox. Sums are checked for overflow as
-they're made.
+Tested on generated input:
+- Each row of a file becomes one entry or account, whatever the quoting, line endings and order of
+  columns, with commas or semicolons. A bad row of entries is refused, and never skipped. A tree
+  that's written out reads back the same.
+- The real Python agrees with `old_amount`.
+- What `report`, `old` and `compare` print is read back by column, and compared with a slow model
+  (src/slow.tests), as are their exit codes. Only these tests and examples cover turning an amount
+  into text, lining up and indenting the cells, names and notes, the order of lines under one
+  heading, and all of the text of `old` and `compare`.
+
+Tested by examples: the command `check`, the reason given for a flag, the commas in a figure, the
+messages for bad input, a failure in the Python, and the limit on amounts that keeps sums from
+overflowing.
