@@ -23,9 +23,14 @@ test "an amount is never rounded or guessed" {
     .contains("line 2")
 }
 
-test "the file's own decimal mark is never taken for a thousands mark" {
-  text = each("account,debit,credit\n1,1.500,\n", "account;debit;credit\n1;1,500;\n")
-  expect read_entries(text) == [debit("1", 1.50)]
+test "an amount that could have a thousands mark is refused" {
+  text = each(
+    "account\tdebit\tcredit\n1\t250.000\t\n",
+    "account,debit,credit\n1,1.500,\n",
+    "account;debit;credit\n1;1,500;\n",
+    "account|debit|credit\n1||-1.000\n",
+  )
+  expect read_entries(text) fails BadSheet { message } and message.ends_with("line 2")
 }
 
 test "an amount needs an account" { expect refusal_of_entries(",5,").contains("can't be blank") }
