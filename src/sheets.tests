@@ -72,6 +72,33 @@ test "tabs and bars separate cells too" {
     == [debit("1", 1.50)]
 }
 
+// Round amounts are the ones that could be read in two ways, so this often makes them.
+data Figure { is_negative: Bool, digits: u16, zeros: Zeros }
+type Zeros = Int where 0 <= it <= 8
+
+test "an amount is read as it was meant or is refused, in any country's style" (figure: Figure) {
+  separator = each(",", ";", "\t", "|")
+  (decimal_mark, thousands_mark) = each((".", ","), (",", "."), (",", " "), (".", ""), (",", ""))
+  cents = Int(figure.digits) * Int(10).pow(figure.zeros)
+  cell = (if figure.is_negative { "-" } else { "" })
+    + (cents / 100).with_commas().replace(",", thousands_mark)
+    + if cents % 100 == 0 and each(true, false) {
+      ""
+    } else {
+      "{decimal_mark}{(cents % 100).zero_pad(2)}{each("", "00")}"
+    }
+
+  meant = Money.units(if figure.is_negative { -cents } else { cents })
+  (row, entry) = each(("1|\"{cell}\"|", debit("1", meant)), ("1||\"{cell}\"", credit("1", meant)))
+  entries = read_entries("account|debit|credit\n{row}".replace("|", separator)) catch _ {
+    // The file's own style has to be accepted.
+    expect thousands_mark != "" or (decimal_mark == ",") != (separator == ";")
+    return
+  }
+
+  expect entries == [entry]
+}
+
 // The ways that spreadsheets write the same table. The seed chooses the order of the columns.
 data Dialect {
   has_semicolons: Bool,
