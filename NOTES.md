@@ -13,8 +13,8 @@
   function counts 1.1.3 toward 1 and 1.1 even if the chart lacks it. We flag it instead, since
   SPEC.md says to, so `check` finds that those lines differ. Adding it to the chart makes them
   match.
-- **Should `1.500` be refused?** Between commas it's read as 1.50, and so is `1,500` between
-  semicolons, since that's the file's decimal mark. Someone who meant 1500 isn't told.
+- **Does any customer export amounts with three decimal places?** We refuse those, since `1.500`
+  could be 1.50 or 1500. Such a customer would need an option that says which.
 
 ## Rules that must always hold
 1. Every account that takes entries counts exactly once in the grand total.
@@ -46,6 +46,6 @@
 - A comparison lists a line if its amount differs or it has no place. A line whose accounts differ
   but whose amount comes out the same counts as matching.
 - A file's separator is the comma, semicolon, tab or bar that gives its header the needed columns.
-- A blank amount is zero, and a negative one is allowed. One with a fraction of a cent or a
-  thousands mark is refused. Debits and credits needn't balance.
+- A blank amount is zero, and a negative one is allowed. One with a fraction of a cent, a thousands
+  mark or exactly three decimal places is refused. Debits and credits needn't balance.
 - The entries' amounts, without their signs, may add up to 10,000,000,000,000,000.00.

@@ -34,7 +34,8 @@ output is lost.
 
 ## The files
 They're CSV in UTF-8, with a header. Other columns are ignored, so a tree can serve as a chart.
-Amounts are written `1234.50`, or `1234,50` in a file that's separated by semicolons.
+Amounts are written `1234.50`, or `1234,50` in a file that's separated by semicolons, and have no
+thousands marks.
 
 - **Entries** have the columns `account`, `debit` and `credit`.
 - **A chart** has `number` and `name`.
@@ -93,6 +94,7 @@ Tested on generated input:
 - Each row of a file becomes one entry or account, whatever the quoting, line endings and order of
   columns, with commas or semicolons. A bad row of entries is refused, and never skipped. A tree
   that's written out reads back the same.
+- An amount in another country's style is read as it was meant, or is refused.
 - The real Python agrees with `old_amount`.
 - What `report`, `old` and `compare` print is read back by column, and compared with a slow model
   (src/slow.tests), as are their exit codes. Only these tests and examples cover turning an amount

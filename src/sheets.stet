@@ -28,8 +28,8 @@ fn separator_of<T: csv.Csv>(text: Str) -> csv.Separator {
   csv.guess_separator(text)
 }
 
-// Passes each record to `handle`, with the line that it starts on.
-fn each_record<T: csv.Csv + Owned>(text: Str, handle: fn(T, Int) fails BadSheet) {
+// Passes each record to `handle`, with the reader that's at its row.
+fn each_record<T: csv.Csv + Owned>(text: Str, handle: fn(T, csv.Reader) fails BadSheet) {
   // Brazilian spreadsheets write 1,50 between semicolons, and Mexican ones 1.50 between commas.
   separator = separator_of<T>(text)
   options = csv.RecordOptions {
@@ -46,7 +46,7 @@ fn each_record<T: csv.Csv + Owned>(text: Str, handle: fn(T, Int) fails BadSheet)
 
     while reader.next() {
       if reader.row.all(cell => cell.is_blank()) { continue }
-      handle(reader.decode<T>(options), reader.line)
+      handle(reader.decode<T>(options), reader)
     }
   } catch e {
     fail match e {
@@ -59,8 +59,8 @@ fn each_record<T: csv.Csv + Owned>(text: Str, handle: fn(T, Int) fails BadSheet)
 
 pub fn read_chart(text: Str) -> List<Listing> {
   var chart = List<Listing>(), numbers = Set<Text>()
-  each_record<ChartRow>(text, (row, line) => {
-    if numbers.has(row.number) { fail bad_line(line, "{row.number} is listed twice") }
+  each_record<ChartRow>(text, (row, reader) => {
+    if numbers.has(row.number) { fail bad_line(reader.line, "{row.number} is listed twice") }
     numbers.add(row.number)
     chart.push(Listing { number: row.number, name: row.name })
   })
@@ -68,9 +68,23 @@ pub fn read_chart(text: Str) -> List<Listing> {
   chart
 }
 
+// 1.500 is 1.50 in Mexico and 1500 in Brazil, and a file's separator doesn't settle which.
+fn could_mark_thousands(amount: Str) -> Bool {
+  amount.size > 4 and amount[amount.size - 4] is '.' | ','
+}
+
 pub fn read_entries(text: Str) -> List<Entry> {
   var entries = List<Entry>(), room = max_volume
-  each_record<EntryRow>(text, (row, line) => {
+  each_record<EntryRow>(text, (row, reader) => {
+    line = reader.line
+    for column in ["debit", "credit"] {
+      if reader.get(column) is some(cell) and could_mark_thousands(cell.trim()) {
+        fail BadSheet {
+          message: "{column}: can't have a thousands mark or three decimal places, on line {line}",
+        }
+      }
+    }
+
     amount = Turnover { debits: row.debit else 0, credits: row.credit else 0 }
     for part in [amount.debits, amount.credits] {
       if not -room <= part <= room {
@@ -88,9 +102,9 @@ pub fn read_entries(text: Str) -> List<Entry> {
 
 pub fn read_tree(text: Str) -> Tree {
   var accounts = List<Account>(), lines = List<Int>()
-  each_record<Account>(text, (account, line) => {
+  each_record<Account>(text, (account, reader) => {
     accounts.push(account)
-    lines.push(line)
+    lines.push(reader.line)
   })
 
   Tree(accounts) catch e {
