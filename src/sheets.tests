@@ -67,6 +67,18 @@ test "other separators in a memo or a column's name don't get a file refused" {
   expect read_entries("account;debit;credit;a, b, c, d, e\n1;1,5;;x\n") == [debit("1", 1.50)]
 }
 
+test "columns that aren't needed may share a name" {
+  expect read_entries("account;Descrição;debit;credit;Descrição\n1;Caixa;1,5;;Venda\n")
+    == [debit("1", 1.50)]
+  expect read_chart("number, name, , \n1, Ativo, , \n") == [Listing { number: "1", name: "Ativo" }]
+}
+
+test "a column that's needed can't be there twice" {
+  expect read_entries("account,debit,credit,{each("debit", " debit")}\n1,5,,6\n") fails BadSheet {
+    ..,
+  }
+}
+
 test "tabs and bars separate cells too" {
   expect read_entries("account,debit,credit\n1,1.5,\n".replace(",", each("\t", "|")))
     == [debit("1", 1.50)]
