@@ -234,6 +234,31 @@ test "a row that can't be read is never skipped, wherever it is" (
   expect read_entries(text) fails BadSheet { message } and message.ends_with("line {line}")
 }
 
+// A column that no command needs. Few pieces make a name, so that names often repeat.
+data OtherColumn { name: Piece?, cell: List<Piece> }
+
+fn with_others(rows: [List<Text>], others: [OtherColumn]) -> List<List<Text>> {
+  header: List<List<Text>> = [rows[0] + others.map(other => Text(other.name?.text else ""))]
+  header + rows[1..].map(row => row + others.map(other => memo(other.cell)))
+}
+
+test "other columns change nothing, whatever their names and cells" (
+  others: List<OtherColumn>,
+  dialect: Dialect,
+) {
+  entries: List<List<Text>> = [["account", "debit", "credit"], ["1", "5", ""], ["2", "", "7"]]
+  expect read_entries(dialect.write(with_others(entries, others)))
+    == [debit("1", 5), credit("2", 7)]
+
+  tree: List<List<Text>> = [
+    ["number", "name", "kind", "parent", "side", "when_reversed"],
+    ["1", "Ativo", "section", "", "debit", ""],
+  ]
+  text = dialect.write(with_others(tree, others))
+  expect read_tree(text).accounts == helpers.tree_of(["1,Ativo,section,,debit,"]).accounts
+  expect read_chart(text) == [Listing { number: "1", name: "Ativo" }]
+}
+
 test "each row of a tree's file becomes one account, and one row of its chart" (
   rows: Rows,
   name: List<Piece>,
