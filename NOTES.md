@@ -46,6 +46,7 @@
 - A comparison lists a line if its amount differs or it has no place. A line whose accounts differ
   but whose amount comes out the same counts as matching.
 - A file's separator is the comma, semicolon, tab or bar that gives its header the needed columns.
+  Each of those has to be there once, and blank rows are skipped.
 - A blank amount is zero, and a negative one is allowed. One with a fraction of a cent, a thousands
-  mark or exactly three decimal places is refused. Debits and credits needn't balance.
+  mark, exactly three decimal places or an exponent is refused. Debits and credits needn't balance.
 - The entries' amounts, without their signs, may add up to 10,000,000,000,000,000.00.

@@ -94,6 +94,7 @@ Tested on generated input:
 - Each row of a file becomes one entry or account, whatever the quoting, line endings and order of
   columns, with commas or semicolons. A bad row of entries is refused, and never skipped. A tree
   that's written out reads back the same.
+- Other columns change nothing, whatever they're called.
 - An amount in another country's style is read as it was meant, or is refused.
 - The real Python agrees with `old_amount`.
 - What `report`, `old` and `compare` print is read back by column, and compared with a slow model

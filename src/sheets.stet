@@ -1,100 +1,126 @@
 // Reads and writes the CSV files that the books are kept in.
 import csv
-import ./books { Entry, Listing, Money, Number, Turnover, max_volume }
-import ./tree { Account, Tree }
+import ./books { Entry, Listing, Money, Number, Side, Turnover, max_volume }
+import ./tree { Account, Kind, Tree }
 
 // A file that can't be used. The message says where and why.
 pub data BadSheet { message: Text }
 
-data ChartRow { number: Number, name: Text }
-ChartRow is csv.Csv
-
-data EntryRow { account: Number, debit: Money?, credit: Money? }
-EntryRow is csv.Csv
-
 fn bad_line(line: Int, problem: Str) -> BadSheet { BadSheet { message: "line {line}: {problem}" } }
+
+// A row of a file, with a cell for each of the header's names.
+data Row { line: Int, names: [Text], cells: [Text], separator: csv.Separator }
+
+fn Row.bad_cell(self, column: Str, problem: Str) -> BadSheet {
+  BadSheet { message: "{column}: {problem}, on line {@line}" }
+}
+
+fn Row.text(self, column: Str) -> Str {
+  at = @names.find(column) else panic("each_row was asked for this column")
+  @cells[at].trim()
+}
+
+fn Row.optional(self, column: Str) -> Text? {
+  cell = @text(column)
+  if cell.is_empty() { none } else { cell }
+}
+
+fn Row.number(self, column: Str) -> Number {
+  Number.of(@text(column)) else fail @bad_cell(column, "can't be blank")
+}
+
+fn Row.amount(self, column: Str) -> Money {
+  cell = @text(column)
+  if cell.is_empty() { return 0 }
+
+  // 1.500 is 1.50 in Mexico and 1500 in Brazil, and a file's separator doesn't settle which.
+  if cell.size > 4 and cell[cell.size - 4] is '.' | ',' {
+    fail @bad_cell(column, "can't have a thousands mark or three decimal places")
+  }
+
+  // Brazilian spreadsheets write 1,50 between semicolons, and Mexican ones 1.50 between commas.
+  // This allows no exponent, since a spreadsheet that writes 1.23E+11 has rounded the amount.
+  mark: u8 = if @separator == ';' { ',' } else { '.' }
+  is_plain = cell.bytes.all(byte => byte.is_digit() or byte == mark or byte is '+' | '-')
+  if is_plain and Money.read(cell.replace(",", ".")) is some(amount) { return amount }
+  fail @bad_cell(column, "must be a number such as 1234{Char(mark)}50, with no fraction of a cent")
+}
+
+// Reads a file's first row, and returns the names in it.
+fn read_header(edit reader: csv.Reader) -> List<Text> {
+  if reader.next() { reader.row.map(name => Text(name.trim())) } else { [] }
+}
 
 // This goes by the header, since a memo in a later row can be full of any separator. If none gives
 // the header its columns, the guess only chooses how the file is refused.
-fn separator_of<T: csv.Csv>(text: Str) -> csv.Separator {
+fn separator_of(text: Str, columns: [Text]) -> csv.Separator {
   candidates: [csv.Separator; 4] = [',', ';', '\t', '|']
   for separator in candidates {
-    reader = csv.named_reader(text, separator) catch _ { continue }
-    if csv.column_names<T>().all(column => reader.names.any(name => name.trim() == column)) {
-      return separator
-    }
+    var reader = csv.reader(text, separator)
+    names = read_header(edit reader) catch _ { continue }
+    if columns.all(column => names.has(column)) { return separator }
   }
 
   csv.guess_separator(text)
 }
 
-// Passes each record to `handle`, with the reader that's at its row.
-fn each_record<T: csv.Csv + Owned>(text: Str, handle: fn(T, csv.Reader) fails BadSheet) {
-  // Brazilian spreadsheets write 1,50 between semicolons, and Mexican ones 1.50 between commas.
-  separator = separator_of<T>(text)
-  options = csv.RecordOptions {
-    trim_cells: true,
-    decimal_mark: if separator == ';' { :comma } else { :point },
-  }
-
+// Passes each row that isn't blank to `handle`. The header has to have each of `columns` once. Its
+// other names may repeat, which csv.named_reader doesn't allow.
+fn each_row(text: Str, columns: [Text], handle: fn(Row) fails BadSheet) {
+  separator = separator_of(text, columns)
+  var reader = csv.reader(text, separator)
   {
-    var reader = csv.named_reader(text, separator)
-    reader.rename_columns(name => name.trim())
-    for column in csv.column_names<T>() {
-      if not reader.names.has(column) { fail bad_line(1, "there's no column named {column}") }
+    names = read_header(edit reader)
+    for column in columns {
+      count = names.count(name => name == column)
+      if count == 0 {
+        fail bad_line(reader.line, "there's no column named {column}")
+      }
+
+      if count > 1 {
+        fail bad_line(reader.line, "more than one column is named {column}")
+      }
     }
 
     while reader.next() {
       if reader.row.all(cell => cell.is_blank()) { continue }
-      handle(reader.decode<T>(options), reader)
+      if reader.row.size != names.size {
+        fail csv.ParseError { line: reader.line, kind: :wrong_cell_count }
+      }
+
+      handle(Row { line: reader.line, names, cells: reader.row, separator })
     }
-  } catch e {
-    fail match e {
-      BadSheet(problem) => problem
-      csv.ParseError(problem) => BadSheet { message: "{problem}" }
-      csv.RecordError(problem) => BadSheet { message: "{problem}" }
-    }
+  } catch csv.ParseError(problem) {
+    fail BadSheet { message: "{problem}" }
   }
 }
 
 pub fn read_chart(text: Str) -> List<Listing> {
   var chart = List<Listing>(), numbers = Set<Text>()
-  each_record<ChartRow>(text, (row, reader) => {
-    if numbers.has(row.number) { fail bad_line(reader.line, "{row.number} is listed twice") }
-    numbers.add(row.number)
-    chart.push(Listing { number: row.number, name: row.name })
+  each_row(text, ["number", "name"], row => {
+    number = row.number("number")
+    if numbers.has(number) { fail bad_line(row.line, "{number} is listed twice") }
+    numbers.add(number)
+    chart.push(Listing { number, name: row.text("name") })
   })
 
   chart
 }
 
-// 1.500 is 1.50 in Mexico and 1500 in Brazil, and a file's separator doesn't settle which.
-fn could_mark_thousands(amount: Str) -> Bool {
-  amount.size > 4 and amount[amount.size - 4] is '.' | ','
-}
-
 pub fn read_entries(text: Str) -> List<Entry> {
   var entries = List<Entry>(), room = max_volume
-  each_record<EntryRow>(text, (row, reader) => {
-    line = reader.line
-    for column in ["debit", "credit"] {
-      if reader.get(column) is some(cell) and could_mark_thousands(cell.trim()) {
-        fail BadSheet {
-          message: "{column}: can't have a thousands mark or three decimal places, on line {line}",
-        }
-      }
-    }
-
-    amount = Turnover { debits: row.debit else 0, credits: row.credit else 0 }
+  each_row(text, ["account", "debit", "credit"], row => {
+    account = row.number("account")
+    amount = Turnover { debits: row.amount("debit"), credits: row.amount("credit") }
     for part in [amount.debits, amount.credits] {
       if not -room <= part <= room {
-        fail bad_line(line, "the amounts add up to more than {max_volume.text().with_commas()}")
+        fail bad_line(row.line, "the amounts add up to more than {max_volume.text().with_commas()}")
       }
 
       room -= part.abs()
     }
 
-    entries.push(Entry { account: row.account, amount })
+    entries.push(Entry { account, amount })
   })
 
   entries
@@ -102,9 +128,19 @@ pub fn read_entries(text: Str) -> List<Entry> {
 
 pub fn read_tree(text: Str) -> Tree {
   var accounts = List<Account>(), lines = List<Int>()
-  each_record<Account>(text, (account, reader) => {
-    accounts.push(account)
-    lines.push(reader.line)
+  each_row(text, csv.column_names<Account>(), row => {
+    accounts.push(Account {
+      number: row.number("number"),
+      name: row.text("name"),
+      kind: Kind.from_name(row.text("kind"))
+        else fail row.bad_cell("kind", "must be section, line or offset"),
+      parent: row.optional("parent"),
+      side: Side.from_name(row.text("side"))
+        else fail row.bad_cell("side", "must be debit or credit"),
+      when_reversed: row.optional("when_reversed"),
+    })
+
+    lines.push(row.line)
   })
 
   Tree(accounts) catch e {

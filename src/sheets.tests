@@ -19,8 +19,9 @@ test "a file with semicolons has decimal commas" {
 
 test "an amount is never rounded or guessed" {
   expect read_entries("account;debit;credit\n1;1.500;\n") fails BadSheet { .. }
-  expect refusal_of_entries("1,{each("0.001", "\"1,500\"", "$5", "(5)", "1e30")},")
-    .contains("line 2")
+  expect refusal_of_entries(
+    "1,{each("0.001", "\"1,500\"", "$5", "(5)", "1e30", "1.23E+11", "5-", "-")},"
+  ).contains("line 2")
 }
 
 test "an amount that could have a thousands mark is refused" {
@@ -31,6 +32,11 @@ test "an amount that could have a thousands mark is refused" {
     "account|debit|credit\n1||-1.000\n",
   )
   expect read_entries(text) fails BadSheet { message } and message.ends_with("line 2")
+}
+
+test "a row with a cell too many is refused, since a comma may have split its amount" {
+  expect refusal_of_entries("1,1,500.00,")
+    == "a row has a different number of cells than the header, on line 2"
 }
 
 test "an amount needs an account" { expect refusal_of_entries(",5,").contains("can't be blank") }
@@ -74,8 +80,9 @@ test "columns that aren't needed may share a name" {
 }
 
 test "a column that's needed can't be there twice" {
-  expect read_entries("account,debit,credit,{each("debit", " debit")}\n1,5,,6\n") fails BadSheet {
-    ..,
+  text = "account,debit,credit,{each("debit", " debit")}\n1,5,,6\n"
+  expect read_entries(text) fails BadSheet {
+    message: "line 1: more than one column is named debit",
   }
 }
 

@@ -20,6 +20,7 @@ test "a tree that contradicts itself is refused" {
 expect refusal("1,,line,A,debit,P") == "accepted"
 expect refusal("1,,offset,A,credit,A") == "accepted"
 expect refusal("1,,line,A,,").contains("side")
+expect refusal("1,,Line,A,debit,") == "kind: must be section, line or offset, on line 4"
 
 test "each account with no place has a reason" {
   tree = tree_of([
