@@ -1,5 +1,6 @@
 import random
 import ./helpers { credit, debit }
+import ./prefixes
 import ./samples { Id, Numbering, Rows }
 
 fn refusal_of_entries(rows: Str) -> Text {
@@ -64,6 +65,11 @@ test "a chart can't list a number twice" {
 
 test "spaces around a column's name are ignored, as they are around a cell" {
   expect read_entries("account, debit, credit\n601, , 4\n") == [credit("601", 4)]
+}
+
+test "a no-break space after a heading's number doesn't cost it its lines" {
+  chart = read_chart("number,name\n1,Ativo\n1.1\u{a0},Circulante\n1.1.1,Caixa\n")
+  expect prefixes.derive(chart).accounts[2].parent == "1.1"
 }
 
 test "other separators in a memo or a column's name don't get a file refused" {
