@@ -124,6 +124,13 @@ test "an amount is read as it was meant or is refused, in any country's style" (
   expect entries == [entry]
 }
 
+table Padding     | text: Str {
+  nothing         | ""
+  space           | " "
+  no_break_space  | "\u{a0}"
+  wide_and_narrow | "\u{3000} \u{202f}"
+}
+
 // The ways that spreadsheets write the same table. The seed chooses the order of the columns.
 data Dialect {
   has_semicolons: Bool,
@@ -131,7 +138,7 @@ data Dialect {
   has_mark: Bool,
   ends_last_line: Bool,
   quotes_all: Bool,
-  pads: Bool,
+  padding: Padding,
   seed: u8,
 }
 
@@ -151,7 +158,7 @@ fn Dialect.write(self, rows: [List<Text>]) -> Text {
 }
 
 fn Dialect.cell(self, text: Str) -> Text {
-  padded = if @pads { " {text} " } else { Text(text) }
+  padded = "{@padding.text}{text}{@padding.text}"
   separator: u8 = if @has_semicolons { ';' } else { ',' }
   if @quotes_all or text.bytes.any(byte => byte == separator or byte is '"' | '\r' | '\n') {
     `"` + padded.replace(`"`, `""`) + `"`
