@@ -32,7 +32,8 @@
 
 ## Other rules
 - Any account may take entries, even a heading, as in the old function.
-- Numbers are compared exactly as written, apart from spaces around them: 1.1, 1.10 and 01.1 differ.
+- Spaces of any kind around a cell are dropped, no-break ones included. Numbers are then compared
+  exactly as written: 1.1, 1.10 and 01.1 differ.
 - Lines are printed in the order of the tree's rows, with those that have no entries too.
 - A balance of zero hasn't reversed. A heading's balance is taken after the lines that change sides
   have left it or joined it.

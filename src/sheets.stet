@@ -1,5 +1,6 @@
 // Reads and writes the CSV files that the books are kept in.
 import csv
+import unicode
 import ./books { Entry, Listing, Money, Number, Side, Turnover, max_volume }
 import ./tree { Account, Kind, Tree }
 
@@ -17,7 +18,7 @@ fn Row.bad_cell(self, column: Str, problem: Str) -> BadSheet {
 
 fn Row.text(self, column: Str) -> Str {
   at = @names.find(column) else panic("each_row was asked for this column")
-  @cells[at].trim()
+  unicode.trim(@cells[at])
 }
 
 fn Row.optional(self, column: Str) -> Text? {
@@ -48,7 +49,7 @@ fn Row.amount(self, column: Str) -> Money {
 
 // Reads a file's first row, and returns the names in it.
 fn read_header(edit reader: csv.Reader) -> List<Text> {
-  if reader.next() { reader.row.map(name => Text(name.trim())) } else { [] }
+  if reader.next() { reader.row.map(name => Text(unicode.trim(name))) } else { [] }
 }
 
 // This goes by the header, since a memo in a later row can be full of any separator. If none gives
@@ -83,7 +84,7 @@ fn each_row(text: Str, columns: [Text], handle: fn(Row) fails BadSheet) {
     }
 
     while reader.next() {
-      if reader.row.all(cell => cell.is_blank()) { continue }
+      if reader.row.all(cell => unicode.trim(cell).is_empty()) { continue }
       if reader.row.size != names.size {
         fail csv.ParseError { line: reader.line, kind: :wrong_cell_count }
       }
