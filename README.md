@@ -30,7 +30,8 @@ Part of what the last one prints:
 
 The exit code is 1 if an account has no place or a line differs, as in the last two examples, and
 the whole output is still printed. It's 2 for input that can't be used, and 3 if the Python fails or
-output is lost.
+output is lost. `old` flags nothing: like the Python, it leaves out an entry that falls under none of
+the chart's numbers.
 
 ## The files
 They're CSV in UTF-8, with a header. Other columns are ignored, so a tree can serve as a chart.
@@ -76,13 +77,15 @@ outline.stet and layout.stet):
 grand total, in whatever order the rows of the two files then come. The same accounts are flagged,
 with the same amounts.
 
-**The old report.** Nothing is proved about the Python. These use `old_amount` in src/prefixes.stet,
-which says what we take it to compute.
+**The old report.** Nothing is proved about the Python, or about handing it the books and matching
+its answers to the lines. These use `old_amount` in src/prefixes.stet, which says what we take it to
+compute.
 - In a derived tree every line has a place, and its Balance is the old amount, less any entries on
   accounts that the chart doesn't list (src/derivation.stet).
 - A comparison finds a line, once, exactly when it has no place or its Balance isn't the Python's
-  amount. Each cause has the right account, reason and amount, and none comes twice. On a line that
-  has a place, every account that joined or left it with a balance is named (src/differences.stet).
+  amount. Each cause has the right account, reason and amount, and none comes twice. If the line
+  differs and has a place, every account that joined or left it with a balance is named. A line
+  whose amount matches isn't listed, even if its accounts differ (src/differences.stet).
 - The causes add up to the difference. All that's ever UNEXPLAINED is how far the Python's amount is
   from `old_amount`.
 
