@@ -15,6 +15,16 @@
   match.
 - **Does any customer export amounts with three decimal places?** We refuse those, since `1.500`
   could be 1.50 or 1500. Such a customer would need an option that says which.
+- **Should two lines be able to reverse into each other,** as banks and bank loans might? Today that
+  counts as a loop, so both are flagged and left out of their sections, even with normal balances,
+  and each flag just points at the other. Naming the other side's heading in `when_reversed` works.
+  To allow it we'd need to know where they go when both have reversed.
+- **Should books that don't balance get a warning?** Today they don't, so an entries file that was
+  cut short at the end of a row, or in its last cell, is reported with exit code 0. Only the grand
+  total's two figures show it. A warning would also fire on any extract of a few accounts.
+- **Should `compare` list a line whose accounts differ but whose amount doesn't?** If one account
+  with 5.00 leaves a line and another with 5.00 joins it, the line counts as matching today, though
+  it may not next month.
 
 ## Rules that must always hold
 1. Every account that takes entries counts exactly once in the grand total.
