@@ -30,8 +30,8 @@ Part of what the last one prints:
 
 The exit code is 1 if an account has no place or a line differs, as in the last two examples, and
 the whole output is still printed. It's 2 for input that can't be used, and 3 if the Python fails or
-output is lost. `old` flags nothing: like the Python, it leaves out an entry that falls under none of
-the chart's numbers.
+output is lost. `old` flags nothing: like the Python, it leaves out an entry that falls under none
+of the chart's numbers.
 
 ## The files
 They're CSV in UTF-8, with a header. Other columns are ignored, so a tree can serve as a chart.
