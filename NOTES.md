@@ -1,30 +1,7 @@
 # Notes
 
 ## Open questions
-- **Where are the vendor's function and the customers' books?** SPEC.md speaks of both, and neither
-  was supplied. legacy/subtotals.py was written here from its description, and the books in
-  examples/ are made up. The function takes numbers that start with 2 or 3 for credits, and all
-  others for debits. If the real one differs, replace it, and change src/prefixes.stet to agree.
-- **What is the grand total?** We take it to be all debits and all credits, as at the foot of a
-  trial balance. It includes the accounts that have no place.
-- **Can a heading change sides?** We assume that it can: it goes by its subtotal, and takes the
-  lines under it along.
-- **Should an entry on an account that the chart doesn't list count toward its prefixes?** The old
-  function counts 1.1.3 toward 1 and 1.1 even if the chart lacks it. We flag it instead, since
-  SPEC.md says to, so `check` finds that those lines differ. Adding it to the chart makes them
-  match.
-- **Does any customer export amounts with three decimal places?** We refuse those, since `1.500`
-  could be 1.50 or 1500. Such a customer would need an option that says which.
-- **Should two lines be able to reverse into each other,** as banks and bank loans might? Today that
-  counts as a loop, so both are flagged and left out of their sections, even with normal balances,
-  and each flag just points at the other. Naming the other side's heading in `when_reversed` works.
-  To allow it we'd need to know where they go when both have reversed.
-- **Should books that don't balance get a warning?** Today they don't, so an entries file that was
-  cut short at the end of a row, or in its last cell, is reported with exit code 0. Only the grand
-  total's two figures show it. A warning would also fire on any extract of a few accounts.
-- **Should `compare` list a line whose accounts differ but whose amount doesn't?** If one account
-  with 5.00 leaves a line and another with 5.00 joins it, the line counts as matching today, though
-  it may not next month.
+None.
 
 ## Rules that must always hold
 1. Every account that takes entries counts exactly once in the grand total.
@@ -39,16 +16,36 @@
    accounts that its chart doesn't list, which are flagged. With no such entries, every line
    matches.
 7. Every difference from the old report is traced to the cent, or else is called unexplained.
+8. `report`, `check` and `compare` warn exactly when all the entries' debits differ from all their
+   credits, and give the exact difference.
+9. Each line of a pair is shown once or flagged once, counts once in the grand total, and changes
+   sides exactly when its balance has reversed. A pair is two accounts of kind `line` that name each
+   other in `when_reversed`.
 
 ## Other rules
+- legacy/subtotals.py stands as the old function, and examples/ as the customers' books. The
+  function takes numbers that start with 2 or 3 for credits, and all others for debits.
+- The grand total is all debits and all credits, with the accounts that have no place.
+- Books whose grand total is out by even a cent are printed in full, with a last line such as
+  `OUT OF BALANCE: debits exceed credits by 1,000.00`, and the exit code is 1. That goes for an
+  extract of a few accounts too. `old` doesn't warn.
+- An entry on an account that the chart doesn't list is flagged, and doesn't count toward its
+  prefixes. The old function does count it, so `check` finds that those lines differ.
 - Any account may take entries, even a heading, as in the old function.
 - Spaces of any kind around a cell are dropped, no-break ones included. Numbers are then compared
   exactly as written: 1.1, 1.10 and 01.1 differ.
 - Lines are printed in the order of the tree's rows, with those that have no entries too.
+- A heading may change sides. It goes by its subtotal, and takes the lines under it along.
 - A balance of zero hasn't reversed. A heading's balance is taken after the lines that change sides
   have left it or joined it.
 - A `when_reversed` that leads nowhere costs a line its place even while its balance is normal, so
   that the mistake is found before the month that it matters.
+- A line of a pair that has reversed goes under the other's declared parent, whether or not the
+  other has reversed too. Any other account that names a line of a pair goes under that line.
+- Both lines of a pair have a place exactly when both of their parents have one. Otherwise each is
+  flagged for its own parent if that's the trouble, and if not, for its `when_reversed`.
+- Every other loop is flagged. That includes two accounts that name each other where one is a
+  section or an offset, and a pair with a parent that could itself end up under one of the two.
 - A tree is refused if it lists a number twice, gives a section a parent, has a kind that doesn't
   fit its parent's side, or has a `when_reversed` on the account's own side. A chart is refused if
   it lists a number twice.
@@ -59,5 +56,5 @@
 - A file's separator is the comma, semicolon, tab or bar that gives its header the needed columns.
   Each of those has to be there once, and blank rows are skipped.
 - A blank amount is zero, and a negative one is allowed. One with a fraction of a cent, a thousands
-  mark, exactly three decimal places or an exponent is refused. Debits and credits needn't balance.
+  mark, exactly three decimal places or an exponent is refused.
 - The entries' amounts, without their signs, may add up to 10,000,000,000,000,000.00.
