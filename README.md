@@ -28,10 +28,15 @@ Part of what the last one prints:
 
     NO PLACE for 899: it isn't in the tree
 
-The exit code is 1 if an account has no place or a line differs, as in the last two examples, and
-the whole output is still printed. It's 2 for input that can't be used, and 3 if the Python fails or
-output is lost. `old` flags nothing: like the Python, it leaves out an entry that falls under none
-of the chart's numbers.
+If the grand total's debits and credits differ, `report`, `check` and `compare` end with a line such
+as this:
+
+    OUT OF BALANCE: debits exceed credits by 1,000.00
+
+The exit code is 1 if the books are out of balance, an account has no place or a line differs, as in
+the last two examples, and the whole output is still printed. It's 2 for input that can't be used,
+and 3 if the Python fails or output is lost. `old` flags nothing: like the Python, it leaves out an
+entry that falls under none of the chart's numbers, and doesn't ask whether the books balance.
 
 ## The files
 They're CSV in UTF-8, with a header. Other columns are ignored, so a tree can serve as a chart.

@@ -96,6 +96,20 @@ fn note_on(account: Account, has_moved: Bool) -> Text {
   }
 }
 
+// Returns the last line to print for books that don't balance, or none if they do.
+pub fn imbalance(grand_total: Turnover) -> Text? {
+  excess = grand_total.balance(:debit)
+  if excess > 0 {
+    return "OUT OF BALANCE: debits exceed credits by {figure(excess)}\n"
+  }
+
+  if excess < 0 {
+    return "OUT OF BALANCE: credits exceed debits by {figure(-excess)}\n"
+  }
+
+  none
+}
+
 pub fn comparison(tree: Tree, report: Report, found: [Difference]) -> Text {
   var text = if found.is_empty() { "" } else { difference_table(tree, found) + "\n" }
   for flag in report.flags {

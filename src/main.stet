@@ -37,8 +37,7 @@ fn run(command: Command) -> Outcome {
   match command {
     :report(tree_file, entries_file) => {
       tree = load(tree_file, sheets.read_tree)
-      report = Report(tree, load(entries_file, sheets.read_entries))
-      Outcome { output: layout.new_report(tree, report), warnings: flag_warnings(report) }
+      add_up(tree, load(entries_file, sheets.read_entries))
     }
     :derive(chart_file) => {
       tree = prefixes.derive(load(chart_file, sheets.read_chart))
@@ -60,6 +59,14 @@ fn run(command: Command) -> Outcome {
   }
 }
 
+fn add_up(tree: Tree, entries: [Entry]) -> Outcome {
+  report = Report(tree, entries)
+  Outcome {
+    output: layout.new_report(tree, report),
+    warnings: flag_warnings(report),
+  }.with_imbalance(report)
+}
+
 fn compare(tree: Tree, entries: [Entry]) -> Outcome {
   report = Report(tree, entries)
   found = differences.find(tree, proof_only(entries), report, legacy.amounts(tree.chart(), entries))
@@ -68,7 +75,12 @@ fn compare(tree: Tree, entries: [Entry]) -> Outcome {
     warnings.push("{found.size.with_noun("line differs", "lines differ")} from the old report")
   }
 
-  Outcome { output: layout.comparison(tree, report, found), warnings }
+  Outcome { output: layout.comparison(tree, report, found), warnings }.with_imbalance(report)
+}
+
+fn Outcome.with_imbalance(take self, report: Report) -> Outcome {
+  line = layout.imbalance(report.grand_total) else return self
+  Outcome { output: @output + line, warnings: @warnings + ["the books are out of balance"] }
 }
 
 fn flag_warnings(report: Report) -> List<Text> {

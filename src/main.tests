@@ -1,6 +1,7 @@
 // These tests run the real main, and the real Python, on a simulated machine.
 import server/scenarios { CommandResult, read_file, run_command, write_file }
 import ./columns
+import ./helpers
 import ./samples { Numbering, Posting, Rows }
 import ./slow { Model }
 import ./tree { Account }
@@ -92,7 +93,7 @@ test "check finds that the Brazilian report matches" with scenarios {
 
 test "check flags an entry that the old function drops, though every line matches" with scenarios {
   with_examples(() => {
-    write_file("entries", "account,debit,credit\n9.1,5,\n")
+    write_file("entries", "account,debit,credit\n9.1,5,\n1.1.01,,5\n")
     expect run_command("check brazil/chart.csv entries") == CommandResult {
       exit_code: 1,
       stdout: "NO PLACE for 9.1: it isn't in the tree\nLines that match the old report: 19 of 19\n",
@@ -117,6 +118,7 @@ test "check traces an entry that the old function counts, though the chart lacks
 
       NO PLACE for 1.1.3: it isn't in the tree
       Lines that match the old report: 0 of 2
+      OUT OF BALANCE: debits exceed credits by 7.00
 
       """
   })
@@ -159,10 +161,65 @@ test "compare traces each difference in the Mexican report" with scenarios {
   })
 }
 
+const out_of_balance = "totals: the books are out of balance\n"
+
+test "an export that lost its last row is out of balance" with scenarios {
+  with_examples(() => {
+    whole = read_file("brazil/entries.csv") else panic("it's an example")
+    write_file("entries", whole.trim_end().cut_last('\n').0)
+    write_file("tree", run_command("derive brazil/chart.csv").stdout)
+    result = run_command(each("report tree entries", "compare tree entries", "check tree entries"))
+    expect result.exit_code == 1 and result.stderr == out_of_balance
+    expect result.stdout.ends_with("\nOUT OF BALANCE: debits exceed credits by 1,000.00\n")
+  })
+}
+
+test "check warns of a single cent, and old doesn't warn" with scenarios {
+  with_examples(() => {
+    write_file("chart", "number;name\n1;Ativo\n1.1;Caixa\n2;Passivo\n2.1;Fornecedores\n")
+    write_file("entries", "account;debit;credit\n1.1;500,00;\n2.1;;500,01\n")
+    expect run_command("check chart entries") == CommandResult {
+      exit_code: 1,
+      stdout: """
+        Lines that match the old report: 4 of 4
+        OUT OF BALANCE: credits exceed debits by 0.01
+
+        """,
+      stderr: out_of_balance,
+    }
+
+    expect run_command("old chart entries") == CommandResult {
+      stdout: """
+        Number  Account       Balance
+        1       Ativo          500.00
+        1.1     Caixa          500.00
+        2       Passivo        500.01
+        2.1     Fornecedores   500.01
+
+        """,
+    }
+  })
+}
+
+test "an account with no place counts toward the imbalance, and each warning is given"
+    with scenarios {
+  with_examples(() => {
+    whole = read_file("mexico/entries.csv") else panic("it's an example")
+    write_file("entries", whole + ",,899,-7,\n")
+    result = run_command("compare mexico/tree.csv entries")
+    expect result.stdout.ends_with("5 of 14\nOUT OF BALANCE: credits exceed debits by 7.00\n")
+    expect result.stderr
+      == "totals: the report has no place for 1 account, and 9 lines differ from the old report, "
+        + "and the books are out of balance\n"
+  })
+}
+
 test "the largest amounts can be reported and traced" with scenarios {
   with_examples(() => {
     write_file("entries", "account,debit,credit\n102.10,,10000000000000000\n")
-    expect run_command("report mexico/tree.csv entries").exit_code == 0
+    result = run_command("report mexico/tree.csv entries")
+    expect result.exit_code == 1 and result.stderr == out_of_balance
+    expect result.stdout.ends_with(" credits exceed debits by 10,000,000,000,000,000.00\n")
     expect run_command("compare mexico/tree.csv entries").stdout
       .contains(" 20,000,000,000,000,000.00")
   })
@@ -178,16 +235,31 @@ test "a failure in the Python is reported, and isn't taken for a match" with sce
   })
 }
 
-// Writes generated books to the files `tree` and `entries`, with cents and thousands in them.
+// Writes generated books to the files `tree` and `entries`, with cents and thousands in them. Few
+// would balance by chance, so they're also tried with a closing entry.
 fn with_books(rows: Rows, postings: [Posting], numbering: Numbering, scene: fn(Model)) {
   tree = samples.tree(rows, numbering)
-  entries = samples.entries(postings, numbering, unit: 456.07)
+  var entries = samples.entries(postings, numbering, unit: 456.07)
+  if each(false, true) {
+    net = entries.sum(entry => entry.amount.debits - entry.amount.credits)
+    entries.push(helpers.credit(numbering.number(0), net))
+  }
+
   scenarios.run(main, autostart: false, () => {
     write_file("tree", sheets.write_tree(tree))
     lines = entries.map(entry => "{entry.account},{entry.amount.debits},{entry.amount.credits}\n")
     write_file("entries", "account,debit,credit\n" + lines.join(""))
     scene(Model { accounts: tree.accounts, entries })
   })
+}
+
+// Checks that a command warned just if the books don't balance, and returns the rest of its output.
+fn before_imbalance(result: CommandResult, model: Model) -> Text {
+  expect result.stderr.contains("out of balance") == (model.imbalance() is not none)
+  expected = model.imbalance() else return result.stdout
+  last = result.stdout.lines().last() else panic("nothing was printed")
+  expect last.replace(",", "") == expected
+  result.stdout.strip_suffix("{last}\n") else panic("the last line isn't ended")
 }
 
 fn turnover(entries: [Entry]) -> Text {
@@ -229,10 +301,11 @@ test "report prints each of the model's figures in its row and column" (
 
     expected.push("Indent=0 Name=Grand total {turnover(model.entries)}")
     result = run_command("report tree entries")
+    output = before_imbalance(result, model)
 
     // The reason for a flag follows a colon, and tree.tests has those.
-    expect columns.read(result.stdout).map(row => Text(row.cut(':').0)) == expected
-    expect result.exit_code == if unplaced.is_empty() { 0 } else { 1 }
+    expect columns.read(output).map(row => Text(row.cut(':').0)) == expected
+    expect result.exit_code == if unplaced.is_empty() and model.imbalance() is none { 0 } else { 1 }
   })
 }
 
@@ -293,16 +366,17 @@ test "compare prints each of the model's differences in its row and column" (
     }
 
     result = run_command("compare tree entries")
-    printed = if result.stdout.starts_with("Number") { columns.read(result.stdout) } else { [] }
+    output = before_imbalance(result, model)
+    printed = if output.starts_with("Number") { columns.read(output) } else { [] }
     expect grouped(printed) == grouped(expected)
 
     unplaced = model.numbers().filter(number => not model.has_place(number))
-    flagged =
-      result.stdout.lines().filter_map(line => line.cut(':').0.strip_prefix("NO PLACE for "))
+    flagged = output.lines().filter_map(line => line.cut(':').0.strip_prefix("NO PLACE for "))
     expect flagged.map(number => Text(number)) == unplaced
 
     count = model.accounts.size
-    expect result.stdout.ends_with("old report: {count - differing.size} of {count}\n")
-    expect result.exit_code == if differing.is_empty() and unplaced.is_empty() { 0 } else { 1 }
+    expect output.ends_with("old report: {count - differing.size} of {count}\n")
+    is_clean = differing.is_empty() and unplaced.is_empty() and model.imbalance() is none
+    expect result.exit_code == if is_clean { 0 } else { 1 }
   })
 }

@@ -84,6 +84,15 @@ pub fn Model.balance(self, line: Str) -> Money? {
   @side(line).map(side => @debits_less_credits(line) * if side is :debit { 1 } else { -1 })
 }
 
+// The warning for books that don't balance, without the commas in its figure.
+pub fn Model.imbalance(self) -> Text? {
+  debits = @entries.sum(entry => entry.amount.debits)
+  credits = @entries.sum(entry => entry.amount.credits)
+  if debits == credits { return none }
+  words = if debits > credits { "debits exceed credits" } else { "credits exceed debits" }
+  "OUT OF BALANCE: {words} by {max(debits, credits) - min(debits, credits)}"
+}
+
 pub fn Model.old_amount(self, line: Str) -> Money {
   net = @numbers().filter(number => number.starts_with(line)).sum(number => @own_net(number))
   if line[0] is '2' | '3' { -net } else { net }

@@ -21,13 +21,18 @@ groups = [f"{section}.{n:02}" for section in sections for n in range(50)]
 leaves = [f"{group}.{n:03}" for group in groups for n in range(250)]
 count = len(sections + groups + leaves)
 write("chart", "number,name", (f"{number},Conta" for number in sections + groups + leaves))
-write("entries", "account,debit,credit", (f"{leaf},1.25,0.05" for leaf in leaves * 10))
+entries = [f"{leaf},1.25,0.05" for leaf in leaves * 10]
+write("extract", "account,debit,credit", entries)
+write("entries", "account,debit,credit", entries + ["2,,600000"])
 
 assert run(0, "check", "chart", "entries") == [f"Lines that match the old report: {count} of {count}"]
 assert run(0, "old", "chart", "entries")[1].split() == ["1", "Conta", "150,000.00"]
 header, *tree = run(0, "derive", "chart")
 write("tree", header, tree)
-assert run(0, "report", "tree", "entries")[-1].split() == ["Grand", "total", "625,000.00", "25,000.00"]
+assert run(0, "report", "tree", "entries")[-1].split() == ["Grand", "total", "625,000.00", "625,000.00"]
+*_, total, warning = run(1, "report", "tree", "extract")
+assert total.split() == ["Grand", "total", "625,000.00", "25,000.00"]
+assert warning == "OUT OF BALANCE: debits exceed credits by 600,000.00"
 
 # With every leaf moved under section 1 or 2, every line above the leaves differs.
 rows = [line.split(",") for line in tree]
@@ -42,5 +47,7 @@ depth = 2000
 chain = [f"n{n}.,,line,n{n - 1}.,debit," for n in range(depth, 0, -1)]
 write("tree", header, chain + ["n0.,,section,,debit,"])
 write("entries", "account,debit,credit", [f"n{depth}.,7,"])
-assert run(0, "report", "tree", "entries")[1].split() == ["n0.", "7.00", "0.00", "7.00", "debit"]
-assert run(1, "compare", "tree", "entries")[-1].endswith(f"1 of {depth + 1}")
+*lines, warning = run(1, "report", "tree", "entries")
+assert lines[1].split() == ["n0.", "7.00", "0.00", "7.00", "debit"]
+assert warning == "OUT OF BALANCE: debits exceed credits by 7.00"
+assert run(1, "compare", "tree", "entries")[-2].endswith(f"1 of {depth + 1}")
