@@ -54,9 +54,15 @@ thousands marks.
 | `side` | `debit` or `credit`: the balance that it normally holds |
 | `when_reversed` | Blank, or a line of the other side to move under when its balance reverses, as an overdrawn bank moves to the liabilities |
 
+Two accounts of kind `line` that name each other in `when_reversed` are a *pair*, as IVA a favor and
+IVA por pagar might be. One that has reversed goes under the other's declared parent, whether or not
+the other has reversed too. Both have a place if both of their parents have one, and otherwise
+neither has.
+
 A balance is shown on its section's side, so an offset is negative. An account has no place if the
 tree doesn't list it, if it needs a parent and has none, or if its `parent` or `when_reversed` leads
-to a missing line or round a loop. It's then listed with the reason, and counts in the grand total.
+to a missing line or round a loop other than a pair. It's then listed with the reason, and counts in
+the grand total.
 
 ## What's proved
 These hold for any tree and entries. The proofs begin once the files have been read, and are about

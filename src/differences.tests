@@ -72,7 +72,7 @@ fn in_any_order(steps: [Step]) -> List<Text> { steps.map(step => "{step}").sorte
 
 test "each cause has the model's account, reason and amount" (rows: Rows, postings: List<Posting>) {
   numbering = each(Numbering.all)
-  tree = samples.tree(each(rows, samples.connected(rows)), numbering)
+  tree = samples.tree(each(samples.variants(rows)), numbering)
   entries = samples.entries(postings, numbering)
   model = Model { accounts: tree.accounts, entries }
   found = compared(tree, entries)

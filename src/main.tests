@@ -214,6 +214,168 @@ test "an account with no place counts toward the imbalance, and each warning is 
   })
 }
 
+const iva_tree = """
+  number,name,kind,parent,side,when_reversed
+  100,Activo,section,,debit,
+  102,Bancos,line,100,debit,
+  110,Impuestos a favor,line,100,debit,
+  113,IVA a favor,line,110,debit,213
+  200,Pasivo,section,,credit,
+  210,Impuestos por pagar,line,200,credit,
+  213,IVA por pagar,line,210,credit,113
+
+  """
+
+fn run_on(command: Str, tree: Str, entries: Str) -> CommandResult {
+  write_file("tree", tree)
+  write_file("entries", "account,debit,credit\n{entries}")
+  run_command("{command} tree entries")
+}
+
+test "a pair with normal balances stays where it's declared" with scenarios {
+  with_examples(() => {
+    result = run_on("report", iva_tree, "102,100.00,\n113,60.00,\n213,,160.00\n")
+    expect result.exit_code == 0
+    expect result.stderr == ""
+    expect result.stdout == """
+      Number  Account                Debits  Credits  Balance
+      100     Activo                 160.00     0.00   160.00  debit
+      102       Bancos               100.00     0.00   100.00
+      110       Impuestos a favor     60.00     0.00    60.00
+      113         IVA a favor         60.00     0.00    60.00
+      200     Pasivo                   0.00   160.00   160.00  credit
+      210       Impuestos por pagar    0.00   160.00   160.00
+      213         IVA por pagar        0.00   160.00   160.00
+              Grand total            160.00   160.00
+
+      """
+  })
+}
+
+test "a line of a pair that has reversed stands beside the other" with scenarios {
+  with_examples(() => {
+    result = run_on("report", iva_tree, "102,200.00,\n113,60.00,\n113,,100.00\n213,,160.00\n")
+    expect result.exit_code == 0
+    expect result.stderr == ""
+    expect result.stdout == """
+      Number  Account                Debits  Credits  Balance
+      100     Activo                 200.00     0.00   200.00  debit
+      102       Bancos               200.00     0.00   200.00
+      110       Impuestos a favor      0.00     0.00     0.00
+      200     Pasivo                  60.00   260.00   200.00  credit
+      210       Impuestos por pagar   60.00   260.00   200.00
+      113         IVA a favor         60.00   100.00    40.00  changed sides, from 110
+      213         IVA por pagar        0.00   160.00   160.00
+              Grand total            260.00   260.00
+
+      """
+  })
+}
+
+test "the lines of a pair trade places if both have reversed" with scenarios {
+  with_examples(() => {
+    result = run_on("report", iva_tree, "102,15.00,\n113,,40.00\n213,25.00,\n")
+    expect result.exit_code == 0
+    expect result.stderr == ""
+    expect result.stdout == """
+      Number  Account                Debits  Credits  Balance
+      100     Activo                  40.00     0.00    40.00  debit
+      102       Bancos                15.00     0.00    15.00
+      110       Impuestos a favor     25.00     0.00    25.00
+      213         IVA por pagar       25.00     0.00    25.00  changed sides, from 210
+      200     Pasivo                   0.00    40.00    40.00  credit
+      210       Impuestos por pagar    0.00    40.00    40.00
+      113         IVA a favor          0.00    40.00    40.00  changed sides, from 110
+              Grand total             40.00    40.00
+
+      """
+  })
+}
+
+test "a pair with a missing parent is flagged, and so is a loop with a section" with scenarios {
+  with_examples(() => {
+    tree = """
+      number,name,kind,parent,side,when_reversed
+      100,Activo,section,,debit,
+      102,Bancos,line,100,debit,
+      113,IVA a favor,line,100,debit,213
+      120,Deudores,line,100,debit,300
+      200,Pasivo,section,,credit,
+      213,IVA por pagar,line,210,credit,113
+      300,Capital,section,,credit,120
+
+      """
+
+    result = run_on("report", tree, "102,100.00,\n113,60.00,\n213,,160.00\n")
+    expect result.exit_code == 1
+    expect result.stderr == "totals: the report has no place for 4 accounts\n"
+    expect result.stdout == """
+      Number  Account        Debits  Credits  Balance
+      100     Activo         100.00     0.00   100.00  debit
+      102       Bancos       100.00     0.00   100.00
+      200     Pasivo           0.00     0.00     0.00  credit
+      113     IVA a favor     60.00     0.00           NO PLACE: its when_reversed, 213, has no place
+      120     Deudores         0.00     0.00           NO PLACE: its when_reversed, 300, has no place
+      213     IVA por pagar    0.00   160.00           NO PLACE: its parent, 210, isn't in the tree
+      300     Capital          0.00     0.00           NO PLACE: its when_reversed, 120, has no place
+              Grand total    160.00   160.00
+
+      """
+  })
+}
+
+test "an imbalance comes after the grand total, and a pair's zero balance stays" with scenarios {
+  with_examples(() => {
+    result = run_on("report", iva_tree, "102,2500.00,\n213,,1250.50\n")
+    expect result.exit_code == 1
+    expect result.stderr == out_of_balance
+    expect result.stdout == """
+      Number  Account                  Debits   Credits   Balance
+      100     Activo                 2,500.00      0.00  2,500.00  debit
+      102       Bancos               2,500.00      0.00  2,500.00
+      110       Impuestos a favor        0.00      0.00      0.00
+      113         IVA a favor            0.00      0.00      0.00
+      200     Pasivo                     0.00  1,250.50  1,250.50  credit
+      210       Impuestos por pagar      0.00  1,250.50  1,250.50
+      213         IVA por pagar          0.00  1,250.50  1,250.50
+              Grand total            2,500.00  1,250.50
+      OUT OF BALANCE: debits exceed credits by 1,249.50
+
+      """
+  })
+}
+
+test "compare traces a pair like any change of side" with scenarios {
+  with_examples(() => {
+    result = run_on("compare", iva_tree, "102,15.00,\n113,,40.00\n213,25.00,\n899,7.00,\n")
+    expect result.exit_code == 1
+    expect result.stderr
+      == "totals: the report has no place for 1 account, and 6 lines differ from the old report, "
+        + "and the books are out of balance\n"
+    expect result.stdout == """
+      Number  Account, and why it differs           Old    New  Change
+      100     Activo                               0.00  40.00
+                102 belongs here, by the tree                    15.00
+                213 came here by changing sides                  25.00
+      110     Impuestos a favor                    0.00  25.00
+                213 came here by changing sides                  25.00
+      113     IVA a favor                        -40.00  40.00
+                now shown on the credit side                     80.00
+      200     Pasivo                               0.00  40.00
+                113 came here by changing sides                  40.00
+      210     Impuestos por pagar                  0.00  40.00
+                113 came here by changing sides                  40.00
+      213     IVA por pagar                      -25.00  25.00
+                now shown on the debit side                      50.00
+
+      NO PLACE for 899: it isn't in the tree
+      Lines that match the old report: 1 of 7
+      OUT OF BALANCE: debits exceed credits by 7.00
+
+      """
+  })
+}
+
 test "the largest amounts can be reported and traced" with scenarios {
   with_examples(() => {
     write_file("entries", "account,debit,credit\n102.10,,10000000000000000\n")
@@ -290,7 +452,7 @@ test "report prints each of the model's figures in its row and column" (
   postings: List<Posting>,
   numbering: Numbering,
 ) with scenarios {
-  with_books(each(rows, samples.connected(rows)), postings, numbering, model => {
+  with_books(each(samples.variants(rows)), postings, numbering, model => {
     var expected = model.sections().flat_map(section => lines_from(model, section, 0))
     unplaced = model.numbers().filter(number => not model.has_place(number))
     for number in unplaced {
@@ -352,7 +514,7 @@ test "compare prints each of the model's differences in its row and column" (
   postings: List<Posting>,
   numbering: Numbering,
 ) with scenarios {
-  with_books(each(rows, samples.connected(rows)), postings, numbering, model => {
+  with_books(each(samples.variants(rows)), postings, numbering, model => {
     differing =
       model.accounts.filter(each => model.balance(each.number) != model.old_amount(each.number))
     var expected = List<Text>()

@@ -14,7 +14,7 @@ test "the lines, their order and their balances match the model" (
   postings: List<Posting>,
 ) {
   numbering = each(Numbering.all)
-  tree = samples.tree(each(rows, samples.connected(rows)), numbering)
+  tree = samples.tree(each(samples.variants(rows)), numbering)
   entries = samples.entries(postings, numbering)
   model = Model { accounts: tree.accounts, entries }
   var expected = ""
@@ -30,7 +30,7 @@ test "the lines, their order and their balances match the model" (
 }
 
 test "every account is either shown or flagged, once" (rows: Rows, postings: List<Posting>) {
-  tree = samples.tree(rows, :mexican)
+  tree = samples.tree(each(samples.variants(rows)), :mexican)
   entries = samples.entries(postings, :mexican)
   report = Report(tree, entries)
   var numbers = Set.of(tree.accounts.map(account => Text(account.number)))

@@ -23,7 +23,7 @@ test "renumbering changes no figure, in whatever order the files then come" (
   postings: List<Posting>,
   seed: u32,
 ) {
-  rows = each(drawn, samples.connected(drawn))
+  rows = each(samples.variants(drawn))
   other = each(Numbering.all)
   var accounts = copy samples.tree(rows, other).accounts, entries = samples.entries(postings, other)
   var rng = random.new(seed)

@@ -73,6 +73,35 @@ pub fn connected(rows: [Row]) -> List<Row> {
   found
 }
 
+// Rows seldom name each other by chance, and connected ones never do. Here each row's when_reversed
+// is made to name it back, which makes a pair if both are lines, and otherwise a loop. The first
+// two rows are left alone, since most others hang from them.
+pub fn mutual(rows: [Row]) -> List<Row> {
+  var found = copy rows
+  for id, row in rows {
+    other = row.when_reversed else continue
+    if 2 <= other < rows.size { found[other].when_reversed = id }
+  }
+
+  found
+}
+
+// Connected rows that begin with a pair. Later rows may be under it, or take one of its lines for a
+// pair of their own, which the line that's left then reverses into.
+pub fn paired(rows: [Row]) -> List<Row> {
+  pair: List<Row> = [
+    Row { is_section: false, parent: 1, side: :debit, when_reversed: none },
+    Row { is_section: false, parent: 1, side: :credit, when_reversed: 1 },
+  ]
+
+  mutual(connected(pair + rows))
+}
+
+// The rows as they were drawn, and made into each of the kinds of tree above.
+pub fn variants(rows: [Row]) -> List<List<Row>> {
+  [copy rows, connected(rows), mutual(rows), paired(rows)]
+}
+
 pub fn entries(postings: [Posting], numbering: Numbering, unit: Money = 1) -> List<Entry> {
   postings.map(posting => Entry {
     account: numbering.number(posting.account),

@@ -6,9 +6,23 @@ import ./tree { Account }
 
 pub data Model { accounts: [Account], entries: [Entry] }
 
+// The other line of an account's pair, if it's in one.
+pub fn Model.partner(self, account: Account) -> Account? {
+  @accounts.first_where(other => {
+    [account.kind, other.kind] == [:line, :line]
+      and account.when_reversed == other.number
+      and other.when_reversed == account.number
+  })
+}
+
 pub fn Model.has_place(self, number: Str, steps: Int = 9) -> Bool {
   account = @accounts.first_where(each => each.number == number) else return false
   if steps == 0 { return false }
+  if @partner(account) is some(other) {
+    (some(first), some(second)) = (account.parent, other.parent) else return false
+    return @has_place(first, steps - 1) and @has_place(second, steps - 1)
+  }
+
   if account.when_reversed is some(other) and not @has_place(other, steps - 1) { return false }
   if account.parent is some(parent) {
     @has_place(parent, steps - 1)
@@ -43,9 +57,10 @@ pub fn Model.is_moved(self, account: Account) -> Bool {
 
 pub fn Model.shown_under(self, number: Str) -> List<Account> {
   @accounts.filter(account => {
+    if_moved = if @partner(account) is some(other) { other.parent } else { account.when_reversed }
     @has_place(account.number)
       and ((account.parent == number and not @is_moved(account))
-        or (account.when_reversed == number and @is_moved(account)))
+        or (if_moved == number and @is_moved(account)))
   })
 }
 

@@ -37,7 +37,7 @@ pub type Tree {
   claim @shape == Shape(@shape.nodes)
   claim @shape.nodes.size == @accounts.size
   claim every account in @accounts { is_consistent(account, @accounts) }
-  claim every row, account in @accounts { @shape.nodes[row] == node_of(account, @rows) }
+  claim every row, account in @accounts { @shape.nodes[row] == node_of(account, @accounts, @rows) }
 
   // **An account has a place exactly when the accounts that it names have one,** and it's a section
   // or names a parent.
@@ -74,11 +74,11 @@ pub fn Tree.new(take accounts: List<Account>) -> Tree {
       and every account in old accounts { is_consistent(account, old accounts) })
 
   rows = index(accounts)
-  nodes = accounts.map(account => node_of(account, rows))
   for row, account in accounts {
-    if conflict_of(account, nodes[row], nodes) is some(conflict) { fail BadTree { row, conflict } }
+    if conflict_of(account, accounts, rows) is some(conflict) { fail BadTree { row, conflict } }
   }
 
+  nodes = accounts.map(account => node_of(account, accounts, rows))
   Tree { accounts, shape: Shape(nodes), rows }
 }
 
@@ -137,30 +137,42 @@ fn link_to(number: Text?, rows: Map<Text, Size>, if_blank: Link) -> Link {
 }
 
 // A blank parent is a broken link, so that forgetting one can't make a new section.
-fn node_of(account: Account, rows: Map<Text, Size>) -> Node {
-  Node {
-    side: account.side,
-    parent: link_to(
-      account.parent,
-      rows,
-      if account.kind is :section { :nowhere } else { :broken },
-    ),
-    when_reversed: link_to(account.when_reversed, rows, :nowhere),
+fn parent_of(account: Account, rows: Map<Text, Size>) -> Link {
+  link_to(account.parent, rows, if account.kind is :section { :nowhere } else { :broken })
+}
+
+// A line of a pair reverses to the other's parent. So neither depends on the other, and they make
+// no loop.
+fn reversal_of(account: Account, accounts: [Account], rows: Map<Text, Size>) -> Link {
+  named = link_to(account.when_reversed, rows, :nowhere)
+  :row(row) = named else return named
+  other = accounts[row]
+  if account.kind is :line and other.kind is :line and other.when_reversed == account.number {
+    parent_of(other, rows)
+  } else {
+    named
   }
 }
 
-fn conflict_of(account: Account, node: Node, nodes: [Node]) -> Conflict? {
+fn node_of(account: Account, accounts: [Account], rows: Map<Text, Size>) -> Node {
+  Node {
+    side: account.side,
+    parent: parent_of(account, rows),
+    when_reversed: reversal_of(account, accounts, rows),
+  }
+}
+
+fn conflict_of(account: Account, accounts: [Account], rows: Map<Text, Size>) -> Conflict? {
   if account.kind is :section and account.parent is not none { return :section_with_parent }
 
-  if node.parent is :row(parent) {
-    is_opposite = nodes[parent].side != node.side
+  if parent_of(account, rows) is :row(parent) {
+    is_opposite = accounts[parent].side != account.side
     if is_opposite and account.kind is :line { return :line_on_other_side }
     if not is_opposite and account.kind is :offset { return :offset_on_same_side }
   }
 
-  if node.when_reversed is :row(target) and nodes[target].side == node.side {
-    return :reverses_in_place
-  }
+  named = link_to(account.when_reversed, rows, :nowhere)
+  if named is :row(target) and accounts[target].side == account.side { return :reverses_in_place }
 
   none
 }

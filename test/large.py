@@ -43,6 +43,16 @@ traced = run(1, "compare", "tree", "entries")
 assert traced[-1] == f"Lines that match the old report: {len(leaves)} of {count}"
 assert not any("UNEXPLAINED" in line for line in traced)
 
+# Each leaf on the debit side is paired with one on the credit side, whose balance has reversed.
+debits, credits = ([row for row in rows[-len(leaves):] if row[4] == side] for side in ("debit", "credit"))
+for one, other in zip(debits, credits):
+    one[5], other[5] = other[0], one[0]
+write("tree", header, (",".join(row) for row in rows))
+lines = run(0, "report", "tree", "entries")
+assert sum(line.endswith("changed sides, from 2") for line in lines) == len(credits)
+assert lines[1].split() == ["1", "Conta", "625,000.00", "25,000.00", "600,000.00", "debit"]
+assert not any("UNEXPLAINED" in line for line in run(1, "compare", "tree", "entries"))
+
 depth = 2000
 chain = [f"n{n}.,,line,n{n - 1}.,debit," for n in range(depth, 0, -1)]
 write("tree", header, chain + ["n0.,,section,,debit,"])
