@@ -6,7 +6,7 @@ import ./outline { balance_of }
 import ./report { Flag, Report, entered }
 import ./rollup { Line }
 import ./shape { Link, Shape }
-import ./tree { Account, Tree }
+import ./tree { Account, Tree, is_pair }
 
 // Whether `after` is `before` with new numbers. Its name may have changed too.
 spec fn becomes(before: Account, after: Account, renumber: fn(Text) -> Text) -> Bool {

@@ -1,7 +1,7 @@
 // Posts the entries to a tree, and finds what has no place in it.
 import ./books { Entry, Money, Side, Turnover }
 import ./rollup { Line }
-import ./tree { Account, Tree, is_renumbered, is_same_link, renumbering_keeps_shape }
+import ./tree { Account, Tree, is_pair, is_renumbered, is_same_link, renumbering_keeps_shape }
 
 // An account that has no place in the report.
 pub data Flag { number: Text, name: Text, amount: Turnover, reason: Text }
@@ -17,16 +17,17 @@ pub spec fn entered(entries: [Entry], number: Str, side: Side) -> Money {
 }
 
 // The number of the line that an account with this total has to be shown under.
-spec fn home_of(account: Account, total: Turnover) -> Text? {
+spec fn home_of(account: Account, accounts: [Account], total: Turnover) -> Text? {
   is_reversed = match account.side {
     :debit => total.credits > total.debits
     :credit => total.debits > total.credits
   }
 
-  if is_reversed and account.when_reversed is not none {
-    account.when_reversed
+  if not is_reversed or account.when_reversed is none { return account.parent }
+  if accounts.first_where(other => is_pair(account, other)) is some(other) {
+    other.parent
   } else {
-    account.parent
+    account.when_reversed
   }
 }
 
@@ -83,7 +84,19 @@ pub fn Report.new(tree: Tree, entries: [Entry]) -> Report {
   claim every row, line in result.lines {
     if tree.shape.has_place(row) {
       every other, account in tree.accounts {
-        (line.under == other) == (home_of(tree.accounts[row], line.total) == account.number)
+        (line.under == other)
+          == (home_of(tree.accounts[row], tree.accounts, line.total) == account.number)
+      }
+    }
+  }
+
+  // **A line of a pair is never under a heading of the wrong side for its balance,** or under the
+  // other line.
+  claim every row, line in result.lines {
+    every other, account in tree.accounts {
+      if is_pair(tree.accounts[row], account) and line.under is some(above) {
+        side = tree.accounts[above].side
+        above != other and line.total.on(side) >= line.total.on(side.opposite())
       }
     }
   }

@@ -47,6 +47,25 @@ pub type Tree {
         and (account.when_reversed is none or names_a_place(account.when_reversed, @rows, @shape)))
   }
 
+  // **Both lines of a pair have a place exactly when both of their parents have one.** The claim
+  // above would let them both go without.
+  claim every row, account in @accounts {
+    every other in @accounts {
+      if is_pair(account, other) {
+        @shape.has_place(row)
+          == (names_a_place(account.parent, @rows, @shape)
+            and names_a_place(other.parent, @rows, @shape))
+      }
+    }
+  }
+
+pub spec fn is_pair(a: Account, b: Account) -> Bool {
+  a.kind is :line
+    and b.kind is :line
+    and a.when_reversed == b.number
+    and b.when_reversed == a.number
+}
+
 spec fn names_a_place(number: Text?, rows: Map<Text, Size>, shape: Shape) -> Bool {
   number is some(named) and rows.get(named) is some(row) and shape.has_place(row)
 }

@@ -175,6 +175,52 @@ proof fn shape_is_kept(a: Tree, b: Tree, renumber: fn(Text) -> Text) {
   prove every row, to in pairing.to { pairing.back[to] == row }
   prove every row, back in pairing.back { pairing.to[back] == row }
   prove pairing.is_of(a.accounts.size)
+  prove every row, to in pairing.to {
+    pairing.keeps_link(a.shape.nodes[row].parent, b.shape.nodes[to].parent)
+  }
+
+  prove every row, to in pairing.to {
+    pairing.keeps_link(a.shape.nodes[row].when_reversed, b.shape.nodes[to].when_reversed)
+  } by {
+    reversal_is_kept(a, b, renumber, pairing, row)
+  }
+}
+
+// Two lines are a pair in both trees or in neither. If they are, each reverses along the other's
+// parent link, which is kept.
+proof fn reversal_is_kept(
+  a: Tree,
+  b: Tree,
+  renumber: fn(Text) -> Text,
+  pairing: Pairing,
+  row: Size,
+) {
+  require every x: Text {
+    every y: Text { (renumber(x) == renumber(y)) == (x == y) }
+  }
+
+  require pairing.is_of(a.accounts.size) and b.accounts.size == a.accounts.size
+  require row < a.accounts.size
+  require every at, to in pairing.to {
+    becomes(a.accounts[at], b.accounts[to], renumber)
+      and pairing.keeps_link(a.shape.nodes[at].parent, b.shape.nodes[to].parent)
+  }
+
+  claim pairing.keeps_link(
+    a.shape.nodes[row].when_reversed,
+    b.shape.nodes[pairing.to[row]].when_reversed,
+  )
+
+  before = a.accounts[row]
+  after = b.accounts[pairing.to[row]]
+  if a.accounts.find_where(account => before.when_reversed == account.number) is some(other) {
+    prove after.when_reversed == b.accounts[pairing.to[other]].number
+    prove is_pair(before, a.accounts[other]) == is_pair(after, b.accounts[pairing.to[other]])
+  } else {
+    prove every at, account in b.accounts { after.when_reversed != account.number } by {
+      prove becomes(a.accounts[pairing.back[at]], account, renumber)
+    }
+  }
 }
 
 proof fn entries_are_kept(in_a: [Entry], in_b: [Entry], renumber: fn(Text) -> Text) {
