@@ -71,7 +71,8 @@ runs that finish: a sum that overflowed would stop the program.
 **The report,** as far as the cells of its table (src/tree.stet, report.stet, subtotals.stet,
 outline.stet and layout.stet):
 - A tree is refused exactly when it contradicts itself. An account has a place exactly when it's a
-  section or its parent has one, and its `when_reversed`, if any, has one too.
+  section or its parent has one, and its `when_reversed`, if any, has one too. Both lines of a pair
+  have a place exactly when both of their parents have one.
 - Every account in the tree or the entries is either shown once or flagged once, and never both. A
   flag has its account's own debits and credits.
 - The grand total's debits and credits are those of all the entries, each counted once. They're also
@@ -79,10 +80,19 @@ outline.stet and layout.stet):
 - Every subtotal is the account's own entries plus the lines directly under it. So an entry counts
   once in its own line and in each line above that, and in no other.
 - A line is under its parent, unless its balance has reversed and it has a `when_reversed`, and then
-  it's under that. In the list of lines, that's the nearest one above it with a smaller depth.
+  it's under that, or in a pair, under the other's parent. In the list of lines, that's the nearest
+  one above it with a smaller depth.
+- A line of a pair is never directly under the other, or under a heading of the wrong side for its
+  balance.
 - A line's Balance is its subtotal on the side of the section that it ends up in.
 - The table has a row for each line, each flag and the grand total, with the figures under their
   titles.
+
+**The balance** (src/main.stet and layout.stet). `report`, `check` and `compare` have "out of
+balance" among their warnings exactly when all the entries' debits differ from all their credits.
+Their output then ends with the line that says which is greater, and by exactly how much. Turning
+the warnings into a message and an exit code, and that books that balance get no such line, are only
+tested.
 
 **Renumbering** (src/renumbering.stet) changes no line's debits, credits or Balance, and not the
 grand total, in whatever order the rows of the two files then come. The same accounts are flagged,
@@ -114,7 +124,7 @@ Tested on generated input:
 - What `report`, `old` and `compare` print is read back by column, and compared with a slow model
   (src/slow.tests), as are their exit codes. Only these tests and examples cover turning an amount
   into text, lining up and indenting the cells, names and notes, the order of lines under one
-  heading, and all of the text of `old` and `compare`.
+  heading, and all of the text of `old` and `compare` but the line on the balance.
 
 Tested by examples: the command `check`, the reason given for a flag, the commas in a figure, the
 messages for bad input, a failure in the Python, and the limit on amounts that keeps sums from

@@ -98,6 +98,17 @@ fn note_on(account: Account, has_moved: Bool) -> Text {
 
 // Returns the last line to print for books that don't balance, or none if they do.
 pub fn imbalance(grand_total: Turnover) -> Text? {
+  spec debits = grand_total.debits
+  spec credits = grand_total.credits
+  claim (result is none) == (debits == credits)
+  claim if debits > credits {
+    result == "OUT OF BALANCE: debits exceed credits by {figure(debits - credits)}\n"
+  }
+
+  claim if credits > debits {
+    result == "OUT OF BALANCE: credits exceed debits by {figure(credits - debits)}\n"
+  }
+
   excess = grand_total.balance(:debit)
   if excess > 0 {
     return "OUT OF BALANCE: debits exceed credits by {figure(excess)}\n"

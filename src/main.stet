@@ -2,7 +2,7 @@
 import cli
 import io
 import system
-import ./books { Entry }
+import ./books { Entry, Turnover }
 import ./differences
 import ./layout
 import ./legacy
@@ -59,7 +59,23 @@ fn run(command: Command) -> Outcome {
   }
 }
 
+// **A command warns exactly when all the entries' debits differ from all their credits,** and then
+// its output ends with the exact difference.
+spec fn Outcome.tells_of_balance(self, entries: [Entry]) -> Bool {
+  debits = entries.sum(entry => entry.amount.on(:debit))
+  credits = entries.sum(entry => entry.amount.on(:credit))
+  @warnings.has("the books are out of balance") == (debits != credits)
+    and (debits == credits or any total: Turnover {
+      total.debits == debits
+        and total.credits == credits
+        and layout.imbalance(total) is some(line)
+        and @output.ends_with(line)
+    })
+}
+
 fn add_up(tree: Tree, entries: [Entry]) -> Outcome {
+  claim result.tells_of_balance(entries)
+
   report = Report(tree, entries)
   Outcome {
     output: layout.new_report(tree, report),
@@ -68,6 +84,8 @@ fn add_up(tree: Tree, entries: [Entry]) -> Outcome {
 }
 
 fn compare(tree: Tree, entries: [Entry]) -> Outcome {
+  claim if succeeds { result.tells_of_balance(entries) }
+
   report = Report(tree, entries)
   found = differences.find(tree, proof_only(entries), report, legacy.amounts(tree.chart(), entries))
   var warnings = flag_warnings(report)
