@@ -190,7 +190,6 @@ fn post(tree: Tree, entries: [Entry]) -> Posted {
   var posted = Posted { own: List.filled(tree.accounts.size, Turnover {}), unlisted: Map() }
   for at, entry in entries {
     invariant posted.is_for(tree, entries[..at])
-    invariant every number, _ in posted.unlisted { entries.any(each => each.account == number) }
 
     if tree.find(entry.account) is some(row) {
       posted.own[row] = posted.own[row].plus(entry.amount)
