@@ -9,7 +9,8 @@ None.
    then sorted again.
 3. An account with no place in the report is flagged, and never silently left out. Each account is
    either shown once or flagged once.
-4. Every subtotal is the line's own entries plus the lines that are shown under it.
+4. Every subtotal is the line's own entries plus the lines that are shown under it. A trial
+   balance's Opening is the opening report's subtotal, so it's of the lines that were shown there.
 5. A line changes sides when its balance reverses, and only then, and only if the tree says where
    to.
 6. A tree that's derived from the old numbering gives the old report's amounts, less the entries on
@@ -21,6 +22,12 @@ None.
 9. Each line of a pair is shown once or flagged once, counts once in the grand total, and changes
    sides exactly when its balance has reversed. A pair is two accounts of kind `line` that name each
    other in `when_reversed`.
+10. On every row of a trial balance, Opening, Debits, Credits and Moved add up to Closing.
+11. Each row's Closing is its Opening in the next period.
+12. In a trial balance, every entry up to TO counts exactly once in the grand total, and renumbering
+    changes no amount. A later entry is only counted as left out, and causes no flag or warning.
+13. `trial` warns exactly when the entries before the period don't balance, or those in it don't,
+    even if the two cancel, and gives each exact difference.
 
 ## Other rules
 - legacy/subtotals.py stands as the old function, and examples/ as the customers' books. The
@@ -58,3 +65,8 @@ None.
 - A blank amount is zero, and a negative one is allowed. One with a fraction of a cent, a thousands
   mark, exactly three decimal places or an exponent is refused.
 - The entries' amounts, without their signs, may add up to 10,000,000,000,000,000.00.
+- In a date with slashes, the day and the month each have one digit or two. With dashes they have
+  two. The year always has four, and there's no year 0000. A time of day is refused.
+- `trial` checks the rows after TO like any others, so they count toward the limit on amounts.
+- A line gets a MOVED line whenever its heading differs, even if it brought no balance along. If it
+  left and came back within the period, it gets none.
