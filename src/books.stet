@@ -1,4 +1,5 @@
 // The amounts and entries that every report is made from.
+import time { Date }
 
 pub type Money = Decimal(2)
 
@@ -41,6 +42,9 @@ pub fn Turnover.balance(self, side: Side) -> Money {
 }
 
 pub data Entry { account: Number, amount: Turnover }
+
+// Only a trial balance reads the dates.
+pub data DatedEntry { date: Date, entry: Entry }
 
 // A row of a chart of accounts in the old package, which has nothing but numbers and names.
 pub data Listing { number: Number, name: Text }

@@ -1,7 +1,9 @@
 // Reads and writes the CSV files that the books are kept in.
 import csv
+import time { Date }
 import unicode
-import ./books { Entry, Listing, Money, Number, Side, Turnover, max_volume }
+import ./books { DatedEntry, Entry, Listing, Money, Number, Side, Turnover, max_volume }
+import ./dates
 import ./tree { Account, Kind, Tree }
 
 // A file that can't be used. The message says where and why.
@@ -45,6 +47,25 @@ fn Row.amount(self, column: Str) -> Money {
   is_plain = cell.bytes.all(byte => byte.is_digit() or byte == mark or byte is '+' | '-')
   if is_plain and Money.read(cell.replace(",", ".")) is some(amount) { return amount }
   fail @bad_cell(column, "must be a number such as 1234{Char(mark)}50, with no fraction of a cent")
+}
+
+fn Row.date(self, column: Str) -> Date {
+  dates.read(@text(column)) else fail @bad_cell(column, dates.requirement)
+}
+
+// `room` is what the rows before this one have left of max_volume.
+fn Row.entry(self, edit room: Money) -> Entry {
+  account = @number("account")
+  amount = Turnover { debits: @amount("debit"), credits: @amount("credit") }
+  for part in [amount.debits, amount.credits] {
+    if not -room <= part <= room {
+      fail bad_line(@line, "the amounts add up to more than {max_volume.text().with_commas()}")
+    }
+
+    room -= part.abs()
+  }
+
+  Entry { account, amount }
 }
 
 // Reads a file's first row, and returns the names in it.
@@ -110,18 +131,14 @@ pub fn read_chart(text: Str) -> List<Listing> {
 
 pub fn read_entries(text: Str) -> List<Entry> {
   var entries = List<Entry>(), room = max_volume
-  each_row(text, ["account", "debit", "credit"], row => {
-    account = row.number("account")
-    amount = Turnover { debits: row.amount("debit"), credits: row.amount("credit") }
-    for part in [amount.debits, amount.credits] {
-      if not -room <= part <= room {
-        fail bad_line(row.line, "the amounts add up to more than {max_volume.text().with_commas()}")
-      }
+  each_row(text, ["account", "debit", "credit"], row => entries.push(row.entry(edit room)))
+  entries
+}
 
-      room -= part.abs()
-    }
-
-    entries.push(Entry { account, amount })
+pub fn read_dated_entries(text: Str) -> List<DatedEntry> {
+  var entries = List<DatedEntry>(), room = max_volume
+  each_row(text, ["date", "account", "debit", "credit"], row => {
+    entries.push(DatedEntry { date: row.date("date"), entry: row.entry(edit room) })
   })
 
   entries

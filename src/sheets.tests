@@ -97,6 +97,35 @@ test "tabs and bars separate cells too" {
     == [debit("1", 1.50)]
 }
 
+test "dated entries keep the file's order, and each row may have its own form of date" {
+  text = "account;debit;credit;date\n1;1,5;; 2/1/2027\u{a0}\n;;;\n2;;3;2026-12-31\n"
+  expect read_dated_entries(text) == [
+    DatedEntry { date: Date { year: 2027, month: 1, day: 2 }, entry: debit("1", 1.50) },
+    DatedEntry { date: Date { year: 2026, month: 12, day: 31 }, entry: credit("2", 3) },
+  ]
+}
+
+test "a bad or blank date is refused, but only where dates are needed" {
+  text = "date,account,debit,credit\n2027-01-10,1,5,\n{each("29/02/2027", "", "soon")},2,,5\n"
+  expect read_dated_entries(text) fails BadSheet {
+    message: "date: must be a real day, written as 2027-01-31 or 31/01/2027, on line 3",
+  }
+
+  expect read_entries(text) == [debit("1", 5), credit("2", 5)]
+}
+
+test "dated entries need one date column" {
+  expect read_dated_entries("account;debit;credit;a, b, c, d, e\n") fails BadSheet {
+    message: "line 1: there's no column named date",
+  }
+
+  text = "date,account,debit,credit,date\n"
+  expect read_entries(text) == []
+  expect read_dated_entries(text) fails BadSheet {
+    message: "line 1: more than one column is named date",
+  }
+}
+
 // Round amounts are the ones that could be read in two ways, so this often makes them.
 data Figure { is_negative: Bool, digits: u16, zeros: Zeros }
 type Zeros = Int where 0 <= it <= 8
