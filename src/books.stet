@@ -29,6 +29,10 @@ pub fn Turnover.plus(self, other: Turnover) -> Turnover {
   Turnover { debits: @debits + other.debits, credits: @credits + other.credits }
 }
 
+pub fn Turnover.minus(self, other: Turnover) -> Turnover {
+  Turnover { debits: @debits - other.debits, credits: @credits - other.credits }
+}
+
 pub fn total(amounts: [Turnover]) -> Turnover {
   Turnover { debits: amounts.sum(each => each.debits), credits: amounts.sum(each => each.credits) }
 }

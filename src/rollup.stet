@@ -114,6 +114,18 @@ pub fn add_up(shape: Shape, own: [Turnover]) -> List<Line> {
   lines
 }
 
+// Adds up other entries with each row kept where it is in `placed`, whatever its new balance.
+pub fn add_up_as(shape: Shape, placed: [Line], own: [Turnover]) -> List<Line> {
+  require own.size == placed.size
+
+  var lines = own.map(amount => Line { own: amount, total: amount, under: none })
+  for row in reverse shape.order {
+    if placed[row].under is some(target) { attach(edit lines, row, target) }
+  }
+
+  lines
+}
+
 fn attach(edit lines: List<Line>, row: Size, target: Size) {
   proved require row < lines.size and target < lines.size and row != target
   proved require lines[row].under is none and lines[target].under is none

@@ -1,5 +1,7 @@
 // Small generated books, in which links and entries often name the same account.
-import ./books { Entry, Money, Side, Turnover }
+import time { Date }
+import ./books { DatedEntry, Entry, Money, Side, Turnover }
+import ./dates { Period }
 import ./tree { Account, Tree }
 
 // The tree lists as many of these accounts as it has rows, so a link or an entry can miss it.
@@ -106,5 +108,28 @@ pub fn entries(postings: [Posting], numbering: Numbering, unit: Money = 1) -> Li
   postings.map(posting => Entry {
     account: numbering.number(posting.account),
     amount: Turnover { debits: unit * posting.debit, credits: unit * posting.credit },
+  })
+}
+
+// So few days that entries often fall on a period's ends. Each is later than the one before, though
+// its day of the month or its month may be smaller.
+pub type Day = Int where 0 <= it <= 5
+pub data DatedPosting { day: Day, posting: Posting }
+
+pub fn date(day: Day) -> Date {
+  days = ["2026-12-31", "2027-01-01", "2027-01-31", "2027-02-01", "2027-10-02", "2028-02-29"]
+  Date.parse(days[day]) else panic("these are dates")
+}
+
+pub fn period(from: Day, to: Day) -> Period { Period { from: date(from), to: date(to) } }
+
+pub fn dated_entries(
+  postings: [DatedPosting],
+  numbering: Numbering,
+  unit: Money = 1,
+) -> List<DatedEntry> {
+  postings.map(each => DatedEntry {
+    date: date(each.day),
+    entry: entries([each.posting], numbering, unit)[0],
   })
 }
