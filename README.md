@@ -38,12 +38,41 @@ the last two examples, and the whole output is still printed. It's 2 for input t
 and 3 if the Python fails or output is lost. `old` flags nothing: like the Python, it leaves out an
 entry that falls under none of the chart's numbers, and doesn't ask whether the books balance.
 
+## A trial balance
+`trial TREE ENTRIES FROM TO` closes a period, which includes both days:
+
+    out/totals trial examples/mexico/tree.csv examples/mexico/entries.csv 2/12/2026 2026-12-14
+
+Its entries need a `date` column, and may come in any order. A date, there or in the arguments, is
+written `2027-01-05`, `05/01/2027` or `5/1/2027`. **With slashes, the day always comes first,** so
+all three are the 5th of January. The other commands ignore dates.
+
+The *opening report* is `report` on the entries before FROM, and the *closing report* is on those up
+to TO. The table has the closing report's rows, with these columns:
+
+| Column | What it holds |
+|-|-|
+| Opening | The row's balance in the opening report. A heading's is of the lines that it held then |
+| Debits, Credits | The period's entries on the accounts that the row holds in the closing report |
+| Moved | The earlier balance that changes of side brought in or took away, or blank if that's zero |
+| Closing | The row's balance in the closing report |
+
+A balance ends in `D` if debits exceed credits and in `C` for the reverse, whatever its section.
+Lines like these follow the table, where they apply:
+
+    MOVED 102.1: from 102 to 202
+    Entries after the period, left out: 2
+    OUT OF BALANCE before the period: debits exceed credits by 10.00
+    OUT OF BALANCE in the period: credits exceed debits by 10.00
+
+Either of the last two gives exit code 1, even if they cancel, and so does an account with no place.
+
 ## The files
 They're CSV in UTF-8, with a header. Other columns are ignored, so a tree can serve as a chart.
 Amounts are written `1234.50`, or `1234,50` in a file that's separated by semicolons, and have no
 thousands marks.
 
-- **Entries** have the columns `account`, `debit` and `credit`.
+- **Entries** have the columns `account`, `debit` and `credit`, and for `trial`, `date`.
 - **A chart** has `number` and `name`.
 - **A tree** has those two, and these:
 

@@ -2,11 +2,13 @@
 import printf
 import unicode
 import ./books { Listing, Money, Turnover }
+import ./dates { Period }
 import ./differences { Cause, Difference, Move }
 import ./outline
 import ./report { Report }
 import ./rollup
 import ./tree { Account, Tree }
+import ./trial { Figures, Trial }
 
 fn figure(amount: Money) -> Text { amount.text().with_commas() }
 
@@ -96,29 +98,103 @@ fn note_on(account: Account, has_moved: Bool) -> Text {
   }
 }
 
-// Returns the last line to print for books that don't balance, or none if they do.
-pub fn imbalance(grand_total: Turnover) -> Text? {
+// Returns the line to print for books that don't balance, or none if they do.
+pub fn imbalance(grand_total: Turnover, when: Str = "") -> Text? {
   spec debits = grand_total.debits
   spec credits = grand_total.credits
   claim (result is none) == (debits == credits)
   claim if debits > credits {
-    result == "OUT OF BALANCE: debits exceed credits by {figure(debits - credits)}\n"
+    result == "OUT OF BALANCE{when}: debits exceed credits by {figure(debits - credits)}\n"
   }
 
   claim if credits > debits {
-    result == "OUT OF BALANCE: credits exceed debits by {figure(credits - debits)}\n"
+    result == "OUT OF BALANCE{when}: credits exceed debits by {figure(credits - debits)}\n"
   }
 
   excess = grand_total.balance(:debit)
   if excess > 0 {
-    return "OUT OF BALANCE: debits exceed credits by {figure(excess)}\n"
+    return "OUT OF BALANCE{when}: debits exceed credits by {figure(excess)}\n"
   }
 
   if excess < 0 {
-    return "OUT OF BALANCE: credits exceed debits by {figure(-excess)}\n"
+    return "OUT OF BALANCE{when}: credits exceed debits by {figure(-excess)}\n"
   }
 
   none
+}
+
+// All that `trial` prints, but for the lines on the balance.
+pub fn trial_balance(tree: Tree, trial: Trial, period: Period) -> Text {
+  grid = unicode.format_table(trial_rows(tree, trial), [
+    :left,
+    :left,
+    :right,
+    :right,
+    :right,
+    :right,
+    :right,
+  ])
+
+  // A zero Closing ends in spaces, which would end its line if there's no note.
+  var text = "Trial balance from {period.from} to {period.to}\n"
+  for line in grid.lines() { text.add("{line.trim_end()}\n") }
+  for row in trial.moved_rows() { text.add(move_line(tree, trial, row)) }
+  if trial.left_out > 0 {
+    text.add("Entries after the period, left out: {trial.left_out}\n")
+  }
+
+  text
+}
+
+fn trial_rows(tree: Tree, trial: Trial) -> List<List<Text>> {
+  var rows: List<List<Text>> = [
+    ["Number", "Account", "Opening", "Debits", "Credits", "Moved", "Closing"],
+  ]
+  for item in outline.items(tree, trial.closing) {
+    account = tree.accounts[item.row]
+    total = trial.closing.lines[item.row].total
+    name = "  ".repeat(item.depth) + account.name
+    note = note_on(account, rollup.changes_sides(tree.shape.nodes[item.row], total))
+    rows.push(trial_row(account.number, name, trial.lines[item.row], note))
+  }
+
+  for at, flag in trial.closing.flags {
+    rows.push(trial_row(flag.number, flag.name, trial.flags[at], "NO PLACE: {flag.reason}"))
+  }
+
+  rows.push(trial_row("", "Grand total", trial.grand_total, ""))
+  rows
+}
+
+fn trial_row(number: Str, name: Str, figures: Figures, note: Str) -> List<Text> {
+  [
+    number,
+    name,
+    with_side(figures.opening),
+    figure(figures.turnover.debits),
+    figure(figures.turnover.credits),
+    if figures.moved == 0 { "" } else { with_side(figures.moved) },
+    with_side(figures.closing),
+    note,
+  ]
+}
+
+// Writes debits less credits with a letter in place of a sign. Zero has spaces there, so that the
+// digits line up.
+fn with_side(balance: Money) -> Text {
+  if balance > 0 { return "{figure(balance)} D" }
+  if balance < 0 { return "{figure(-balance)} C" }
+  "0.00  "
+}
+
+fn move_line(tree: Tree, trial: Trial, row: Size) -> Text {
+  from = heading_name(tree, trial.opening.lines[row].under)
+  to = heading_name(tree, trial.closing.lines[row].under)
+  printf.replace_control_chars("MOVED {tree.accounts[row].number}: from {from} to {to}") + "\n"
+}
+
+fn heading_name(tree: Tree, heading: Size?) -> Str {
+  if heading is some(row) { tree.accounts[row].number } else { "the top" }
 }
 
 pub fn comparison(tree: Tree, report: Report, found: [Difference]) -> Text {

@@ -2,7 +2,8 @@
 import cli
 import io
 import system
-import ./books { Entry, Turnover }
+import ./books { DatedEntry, Entry, Turnover }
+import ./dates { Period }
 import ./differences
 import ./layout
 import ./legacy
@@ -10,16 +11,18 @@ import ./prefixes
 import ./report { Report }
 import ./sheets
 import ./tree { Tree }
+import ./trial { Trial }
 
 // Adds up account totals by a declared tree, and compares them with the old prefix-based ones.
 data Options { command: Command }
 
 type Command =
-  | report(tree: cli.File, entries: cli.File)   // print the totals by a declared tree
-  | derive(chart: cli.File)                     // print the tree that the old numbering implies
-  | check(chart: cli.File, entries: cli.File)   // test that the derived tree gives the old amounts
+  | report(tree: cli.File, entries: cli.File)  // print the totals by a declared tree
+  | derive(chart: cli.File)  // print the tree that the old numbering implies
+  | check(chart: cli.File, entries: cli.File)  // test that the derived tree gives the old amounts
   | compare(tree: cli.File, entries: cli.File)  // trace each difference from the old amounts
-  | old(chart: cli.File, entries: cli.File)     // print the old Python function's subtotals
+  | old(chart: cli.File, entries: cli.File)  // print the old Python function's subtotals
+  | trial(tree: cli.File, entries: cli.File, from: Text, to: Text)  // print a trial balance
 
 Options is cli.Cli { command as "COMMAND" }
 
@@ -28,6 +31,16 @@ data BadInput { message: Text }
 fn load<T: Owned>(file: cli.File, parse: fn(Str) -> T fails sheets.BadSheet) -> T {
   text = io.read_text(file.path()) catch e { fail BadInput { message: "{e.unquoted()}" } }
   parse(text) catch e { fail BadInput { message: "{file}: {e.message}" } }
+}
+
+fn read_period(from: Str, to: Str) -> Period {
+  first = dates.read(from) else fail BadInput { message: "FROM: {dates.requirement}" }
+  last = dates.read(to) else fail BadInput { message: "TO: {dates.requirement}" }
+  if first > last {
+    fail BadInput { message: "FROM, {first}, is after TO, {last}" }
+  }
+
+  Period { from: first, to: last }
 }
 
 // What to print, and what in it needs someone's attention.
@@ -55,6 +68,11 @@ fn run(command: Command) -> Outcome {
       chart = load(chart_file, sheets.read_chart)
       entries = load(entries_file, sheets.read_entries)
       Outcome { output: layout.old_report(chart, legacy.amounts(chart, entries)) }
+    }
+    :trial(tree_file, entries_file, from, to) => {
+      period = read_period(from, to)
+      tree = load(tree_file, sheets.read_tree)
+      close_period(tree, load(entries_file, sheets.read_dated_entries), period)
     }
   }
 }
@@ -94,6 +112,17 @@ fn compare(tree: Tree, entries: [Entry]) -> Outcome {
   }
 
   Outcome { output: layout.comparison(tree, report, found), warnings }.with_imbalance(report)
+}
+
+fn close_period(tree: Tree, entries: [DatedEntry], period: Period) -> Outcome {
+  trial = Trial(tree, entries, period)
+  before = layout.imbalance(trial.opening.grand_total, " before the period")
+  during = layout.imbalance(trial.grand_total.turnover, " in the period")
+  var warnings = flag_warnings(trial.closing)
+  if before is not none or during is not none { warnings.push("the books are out of balance") }
+
+  output = layout.trial_balance(tree, trial, period) + (before else "") + (during else "")
+  Outcome { output, warnings }
 }
 
 fn Outcome.with_imbalance(take self, report: Report) -> Outcome {

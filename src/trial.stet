@@ -30,6 +30,16 @@ pub fn Trial.new(tree: Tree, entries: [DatedEntry], period: Period) -> Trial {
   }
 }
 
+// The rows that stand under different headings in the two reports, in the tree's order.
+pub fn Trial.moved_rows(self) -> List<Size> {
+  var rows = List<Size>()
+  for row, line in @closing.lines {
+    if line.under != @opening.lines[row].under { rows.push(row) }
+  }
+
+  rows
+}
+
 // `earlier` is the part of `closing` that was entered before the period. It differs from `opening`
 // only for a heading that has gained or lost a line.
 fn figures(opening: Turnover, earlier: Turnover, closing: Turnover) -> Figures {
