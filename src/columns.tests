@@ -25,6 +25,11 @@ fn label(cell: Cell, titles: [Cell]) -> Text {
     return "{title.text}={cell.text.replace(",", "")}"
   }
 
+  // A zero balance stops two short of its title, where the others have a D or a C.
+  if titles[2..].first_where(title => title.end == cell.end + 2) is some(title) {
+    return "{title.text}={cell.text} _"
+  }
+
   if cell.start > titles[titles.size - 1].end { return "Note={cell.text}" }
   "Indent={cell.start - titles[1].start} Name={cell.text}"
 }

@@ -1,8 +1,9 @@
 // These tests run the real main, and the real Python, on a simulated machine.
 import server/scenarios { CommandResult, read_file, run_command, write_file }
+import ./books { Money }
 import ./columns
 import ./helpers
-import ./samples { Numbering, Posting, Rows }
+import ./samples { DatedPosting, Day, Numbering, Posting, Rows }
 import ./slow { Model }
 import ./tree { Account }
 
@@ -821,4 +822,119 @@ test "trial names the argument that it refuses" with scenarios {
     expect run_trial(two_sections, dated_entries, period)
       == CommandResult { exit_code: 2, stderr: "totals: {problem}\n" }
   })
+}
+
+// The books before a period and up to its end, and the entries in it.
+data Stages { opening: Model, closing: Model, during: Model }
+
+fn net(entries: [Entry]) -> Money {
+  entries.sum(entry => entry.amount.debits - entry.amount.credits)
+}
+
+fn lettered(balance: Money) -> Text {
+  "{balance.abs()} {if balance > 0 { "D" } else if balance < 0 { "C" } else { "_" }}"
+}
+
+fn trial_figures(opening: Money, during: [Entry], moved: Money, closing: Money) -> Text {
+  if_moved = if moved == 0 { "" } else { " Moved={lettered(moved)}" }
+  "Opening={lettered(opening)} {turnover(during)}{if_moved} Closing={lettered(closing)}"
+}
+
+fn Stages.figures(self, line: Str) -> Text {
+  opening = @opening.debits_less_credits(line)
+  earlier = @opening.entries.filter(entry => @closing.counts_toward(entry.account, line))
+  during = @during.entries.filter(entry => @closing.counts_toward(entry.account, line))
+  trial_figures(opening, during, net(earlier) - opening, @closing.debits_less_credits(line))
+}
+
+// The closing report's rows, each with a trial balance's figures in place of its own.
+fn Stages.rows(self) -> List<Text> {
+  var rows = List<Text>()
+  for row in @closing.sections().flat_map(section => lines_from(@closing, section, 0)) {
+    number = row.trim_prefix("Number=").cut(' ').0
+    note = row.cut_text(" Note=").1.map(text => " Note={text}") else ""
+    rows.push("{row.cut_text(" Debits=").0} {@figures(number)}{note}")
+  }
+
+  for number in @closing.numbers().filter(number => not @closing.has_place(number)) {
+    listed = @closing.accounts.first_where(account => account.number == number)
+    name = listed.map(account => " Indent=0 Name={account.name}") else ""
+    rows.push("Number={number}{name} {@figures(number)} Note=NO PLACE")
+  }
+
+  total = trial_figures(net(@opening.entries), @during.entries, 0, net(@closing.entries))
+  rows + ["Indent=0 Name=Grand total {total}"]
+}
+
+// The lines after the table, without the commas in their figures.
+fn Stages.remarks(self, left_out: Int) -> List<Text> {
+  var lines = List<Text>()
+  for account in @closing.accounts {
+    from = @opening.heading(account.number) else "the top"
+    to = @closing.heading(account.number) else "the top"
+    if from != to { lines.push("MOVED {account.number}: from {from} to {to}") }
+  }
+
+  if left_out > 0 { lines.push("Entries after the period left out: {left_out}") }
+  if @opening.imbalance() is some(line) { lines.push(line.replace(":", " before the period:")) }
+  if @during.imbalance() is some(line) { lines.push(line.replace(":", " in the period:")) }
+  lines
+}
+
+test "trial prints each of the model's figures in its row and column" (
+  rows: Rows,
+  postings: List<DatedPosting>,
+  numbering: Numbering,
+  days: (Day, Day),
+) with scenarios {
+  tree = samples.tree(each(samples.variants(rows)), numbering)
+  (from, to) = (min(days.0, days.1), max(days.0, days.1))
+  var posted = copy postings
+  if each(false, true) {
+    // Few books would balance by chance, so they're also tried with the other half of each entry.
+    for half in postings {
+      posting = Posting { account: 0, debit: half.posting.credit, credit: half.posting.debit }
+      posted.push(DatedPosting { day: half.day, posting })
+    }
+  }
+
+  (earlier, up_to, during) = (
+    entries_on(posted, numbering, 0, from - 1),
+    entries_on(posted, numbering, 0, to),
+    entries_on(posted, numbering, from, to),
+  )
+  stages = Stages {
+    opening: Model { accounts: tree.accounts, entries: earlier },
+    closing: Model { accounts: tree.accounts, entries: up_to },
+    during: Model { accounts: tree.accounts, entries: during },
+  }
+
+  scenarios.run(main, autostart: false, () => {
+    var file = "date,account,debit,credit\n"
+    for each in samples.dated_entries(posted, numbering, unit: 456.07) {
+      amount = each.entry.amount
+      file.add("{each.date},{each.entry.account},{amount.debits},{amount.credits}\n")
+    }
+
+    result = run_trial(sheets.write_tree(tree), file, "{samples.date(from)} {samples.date(to)}")
+    lines = result.stdout.lines()
+    end = 1 + (lines.find_where(line => line.contains("Grand total")) else panic("it's printed"))
+    expect lines[0] == "Trial balance from {samples.date(from)} to {samples.date(to)}"
+    expect columns.read(lines[1..end].join("\n")).map(row => Text(row.cut(':').0)) == stages.rows()
+    expect lines[end..].map(line => line.replace(",", ""))
+      == stages.remarks(posted.size - up_to.size)
+    expect not result.stdout.contains(" \n")
+
+    is_flagged = stages.closing.numbers().any(number => not stages.closing.has_place(number))
+    is_out = net(earlier) != 0 or net(during) != 0
+    expect result.stderr.contains("no place") == is_flagged
+    expect result.stderr.contains("out of balance") == is_out
+    expect result.exit_code == if is_flagged or is_out { 1 } else { 0 }
+  })
+}
+
+// This goes by the days' positions in the list of samples, and compares no dates.
+fn entries_on(postings: [DatedPosting], numbering: Numbering, from: Int, to: Int) -> List<Entry> {
+  chosen = postings.filter(each => from <= each.day <= to)
+  samples.entries(chosen.map(each => each.posting), numbering, unit: 456.07)
 }

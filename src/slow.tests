@@ -85,6 +85,13 @@ pub fn Model.sections(self) -> List<Account> {
   )
 }
 
+// The line that an account is shown directly under, if any.
+pub fn Model.heading(self, number: Str) -> Text? {
+  @accounts
+    .first_where(above => @shown_under(above.number).any(child => child.number == number))
+    .map(above => Text(above.number))
+}
+
 // The side that a line is shown on, or none if it has no place.
 pub fn Model.side(self, number: Str) -> Side? {
   @sections().first_where(section => @counts_toward(number, section.number))?.side

@@ -53,11 +53,23 @@ assert sum(line.endswith("changed sides, from 2") for line in lines) == len(cred
 assert lines[1].split() == ["1", "Conta", "625,000.00", "25,000.00", "600,000.00", "debit"]
 assert not any("UNEXPLAINED" in line for line in run(1, "compare", "tree", "entries"))
 
+# The pairs have reversed by the end of January, and the books open with everything where it's declared.
+opening = [f"31/12/2026,{row[0]},{amounts}" for side, amounts in ((debits, "1,"), (credits, ",1")) for row in side]
+january = [f"2027-01-{1 + at % 31:02},{entry}" for at, entry in enumerate(entries + ["2,,600000"])]
+write("dated", "date,account,debit,credit", january + opening + ["1/2/2027,unlisted,5,"])
+lines = run(0, "trial", "tree", "dated", "1/1/2027", "31/1/2027")
+assert " ".join(lines[2].split()) == "1 Conta 25,000.00 D 625,000.00 25,000.00 25,000.00 C 600,000.00 D debit"
+assert lines[count + 2].split() == ["Grand", "total", "0.00", "625,000.00", "625,000.00", "0.00"]
+assert lines[count + 3:-1] == [f"MOVED {row[0]}: from 2 to 1" for row in credits]
+assert lines[-1] == "Entries after the period, left out: 1"
+
 depth = 2000
 chain = [f"n{n}.,,line,n{n - 1}.,debit," for n in range(depth, 0, -1)]
 write("tree", header, chain + ["n0.,,section,,debit,"])
-write("entries", "account,debit,credit", [f"n{depth}.,7,"])
+write("entries", "date,account,debit,credit", [f"2026-12-31,n{depth}.,7,"])
 *lines, warning = run(1, "report", "tree", "entries")
 assert lines[1].split() == ["n0.", "7.00", "0.00", "7.00", "debit"]
 assert warning == "OUT OF BALANCE: debits exceed credits by 7.00"
 assert run(1, "compare", "tree", "entries")[-2].endswith(f"1 of {depth + 1}")
+lines = run(1, "trial", "tree", "entries", "2027-01-01", "2027-01-31")
+assert lines[2].split() == ["n0.", "7.00", "D", "0.00", "0.00", "7.00", "D", "debit"]
