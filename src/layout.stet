@@ -125,6 +125,8 @@ pub fn imbalance(grand_total: Turnover, when: Str = "") -> Text? {
 
 // All that `trial` prints, but for the lines on the balance.
 pub fn trial_balance(tree: Tree, trial: Trial, period: Period) -> Text {
+  proved require trial.fits(tree)
+
   grid = unicode.format_table(trial_rows(tree, trial), [
     :left,
     :left,
@@ -147,6 +149,8 @@ pub fn trial_balance(tree: Tree, trial: Trial, period: Period) -> Text {
 }
 
 fn trial_rows(tree: Tree, trial: Trial) -> List<List<Text>> {
+  proved require trial.fits(tree)
+
   var rows: List<List<Text>> = [
     ["Number", "Account", "Opening", "Debits", "Credits", "Moved", "Closing"],
   ]

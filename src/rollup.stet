@@ -116,10 +116,20 @@ pub fn add_up(shape: Shape, own: [Turnover]) -> List<Line> {
 
 // Adds up other entries with each row kept where it is in `placed`, whatever its new balance.
 pub fn add_up_as(shape: Shape, placed: [Line], own: [Turnover]) -> List<Line> {
-  require own.size == placed.size
+  proved require own.size == placed.size and fits(shape, placed)
+
+  claim result.size == own.size
+  claim every row, line in result { line.own == own[row] and line.under == placed[row].under }
+  claim every side: Side { adds_up(result, side) }
 
   var lines = own.map(amount => Line { own: amount, total: amount, under: none })
-  for row in reverse shape.order {
+  for rank, row in reverse shape.order {
+    invariant lines.size == own.size and every at, line in lines { line.own == own[at] }
+    invariant every side: Side { adds_up(lines, side) }
+    invariant every at, line in lines {
+      line.under == if shape.rank(at) >= rank { placed[at].under } else { none }
+    }
+
     if placed[row].under is some(target) { attach(edit lines, row, target) }
   }
 

@@ -32,23 +32,43 @@ pub proof fn are_sums_of_entries(
       0
     })
 
-  are_sums_of_rows(tree.shape, report.lines, top, side)
+  hold_their_entries(tree, entries, report.lines, top, side)
+}
+
+// The same, wherever the lines stand, and not just where these entries would put them.
+pub proof fn hold_their_entries(
+  tree: Tree,
+  entries: [Entry],
+  lines: [Line],
+  top: Size,
+  side: Side,
+) {
+  require rollup.fits(tree.shape, lines) and rollup.adds_up(lines, side) and top < lines.size
+  require every row, account in tree.accounts {
+    lines[row].own.on(side) == entered(entries, account.number, side)
+  }
+
+  claim lines[top].total.on(side)
+    == entries.sum(entry => if counts_toward(tree, lines, entry.account, top) {
+      entry.amount.on(side)
+    } else {
+      0
+    })
+
+  are_sums_of_rows(tree.shape, lines, top, side)
   numbers = tree.accounts.map(account => Text(account.number))
-  sum_by_account(numbers, entries, side, number => counts_toward(tree, report.lines, number, top))
+  sum_by_account(numbers, entries, side, number => counts_toward(tree, lines, number, top))
   prove every row, number in numbers {
-    counts_toward(tree, report.lines, number, top) == is_within(tree.shape, report.lines, row, top)
+    counts_toward(tree, lines, number, top) == is_within(tree.shape, lines, row, top)
   }
 
   prove every entry in entries {
-    if counts_toward(tree, report.lines, entry.account, top) { numbers.has(entry.account) }
+    if counts_toward(tree, lines, entry.account, top) { numbers.has(entry.account) }
   }
 
-  prove range_list(0, numbers.size).sum(row => if is_within(tree.shape, report.lines, row, top) {
-    own_at(report.lines, row, side)
-  } else {
-    0
-  })
-    == numbers.sum(number => if counts_toward(tree, report.lines, number, top) {
+  prove range_list(0, numbers.size)
+      .sum(row => if is_within(tree.shape, lines, row, top) { own_at(lines, row, side) } else { 0 })
+    == numbers.sum(number => if counts_toward(tree, lines, number, top) {
       entered(entries, number, side)
     } else {
       0
@@ -65,7 +85,7 @@ spec fn total_at(lines: [Line], row: Int, side: Side) -> Money {
 
 // Add up the equation for each subtotal within `top`. Every one but its own is on both sides.
 proof fn are_sums_of_rows(shape: Shape, lines: [Line], top: Size, side: Side) {
-  require rollup.is_added_up(shape, lines) and top < lines.size
+  require rollup.fits(shape, lines) and rollup.adds_up(lines, side) and top < lines.size
 
   claim lines[top].total.on(side)
     == range_list(0, lines.size)

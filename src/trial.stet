@@ -1,8 +1,12 @@
 // Works out a period's trial balance from the reports at its two ends.
-import ./books { DatedEntry, Money, Turnover }
+part proofs/trial
+
+import time { Date }
+import ./books { DatedEntry, Entry, Money, Side, Turnover }
 import ./dates { Period }
-import ./report { Flag, Report }
+import ./report { Flag, Report, entered }
 import ./rollup
+import ./subtotals { counts_toward }
 import ./tree { Tree }
 
 // The amounts on one row. Each balance is its debits less its credits, whatever the section.
@@ -17,12 +21,110 @@ pub data Trial {
   left_out: Size,  // how many entries come after the period
 }
 
+pub type Time = before | during | after
+
+pub spec fn time_of(date: Date, period: Period) -> Time {
+  if period.from <= date <= period.to {
+    :during
+  } else if date < period.from {
+    :before
+  } else {
+    :after
+  }
+}
+
+// One side of the entries at one time, on the accounts that `holds` chooses.
+pub spec fn posted(
+  entries: [DatedEntry],
+  period: Period,
+  time: Time,
+  side: Side,
+  holds: fn(Text) -> Bool,
+) -> Money {
+  entries.sum(each => if time_of(each.date, period) == time and holds(each.entry.account) {
+    each.entry.amount.on(side)
+  } else {
+    0
+  })
+}
+
+// Whether these are the figures of a row that holds these accounts in the closing report.
+pub spec fn Figures.are_of(
+  self,
+  entries: [DatedEntry],
+  period: Period,
+  holds: fn(Text) -> Bool,
+) -> Bool {
+  @turnover.debits == posted(entries, period, :during, :debit, holds)
+    and @turnover.credits == posted(entries, period, :during, :credit, holds)
+    and @opening + @moved
+      == posted(entries, period, :before, :debit, holds)
+        - posted(entries, period, :before, :credit, holds)
+}
+
+spec fn Figures.add_up(self) -> Bool {
+  @opening + @turnover.debits - @turnover.credits + @moved == @closing
+}
+
 pub fn Trial.new(tree: Tree, entries: [DatedEntry], period: Period) -> Trial {
-  opening = Report(tree, entries.filter(each => each.date < period.from).map(each => each.entry))
-  closing = Report(tree, entries.filter(each => each.date <= period.to).map(each => each.entry))
+  claim result.opening == Report(tree, entries_before(entries, period))
+  claim result.closing == Report(tree, entries_up_to(entries, period))
+  claim result.fits(tree)
+
+  // **On every row, Opening, Debits, Credits and Moved add up to Closing.**
+  claim every row in result.lines { row.add_up() }
+  claim every row in result.flags { row.add_up() }
+  claim result.grand_total.add_up()
+
+  // **A line's Opening and Closing are its balances in the two reports.**
+  claim every row, line in result.lines {
+    line.opening == result.opening.lines[row].total.balance(:debit)
+      and line.closing == result.closing.lines[row].total.balance(:debit)
+  }
+
+  // **Its Debits, Credits and Moved go by the accounts that it holds in the closing report.**
+  claim every row, line in result.lines {
+    line.are_of(entries, period, number => counts_toward(tree, result.closing.lines, number, row))
+  }
+
+  // **An account with no place has its own figures.**
+  claim every at, flag in result.closing.flags {
+    result.flags[at].are_of(entries, period, number => number == flag.number)
+      and result.flags[at].moved == 0
+  }
+
+  // **Every entry up to the period's end counts exactly once in the grand total,** and the others
+  // are counted as left out.
+  claim result.grand_total.are_of(entries, period, _ => true) and result.grand_total.moved == 0
+  claim result.left_out == entries.count(each => time_of(each.date, period) is :after)
+
+  opening = Report(tree, entries_before(entries, period))
+  closing = Report(tree, entries_up_to(entries, period))
+  earlier = rollup.add_up_as(tree.shape, closing.lines, opening.lines.map(line => line.own))
+  lines = List.filled_by(
+    earlier.size,
+    row => figures(opening.lines[row].total, earlier[row].total, closing.lines[row].total),
+  )
+
+  prove every row, line in lines {
+    line.are_of(entries, period, number => counts_toward(tree, closing.lines, number, row))
+  } by {
+    line_is_right(tree, entries, period, opening, closing, earlier, row)
+  }
+
+  amounts = opening_amounts(opening.flags, closing.flags)
+  flags =
+    List.filled_by(amounts.size, at => figures(amounts[at], amounts[at], closing.flags[at].amount))
+  prove every at, flag in closing.flags {
+    flags[at].are_of(entries, period, number => number == flag.number)
+  } by {
+    flag_is_right(tree, entries, period, opening, closing, flag, amounts[at])
+  }
+
+  proof split_by_date(entries, period, _ => true)
   Trial {
-    lines: line_figures(tree, opening, closing),
-    flags: flag_figures(opening.flags, closing.flags),
+    lines,
+    flags,
     grand_total: figures(opening.grand_total, opening.grand_total, closing.grand_total),
     left_out: entries.count(each => each.date > period.to),
     opening,
@@ -30,8 +132,32 @@ pub fn Trial.new(tree: Tree, entries: [DatedEntry], period: Period) -> Trial {
   }
 }
 
+pub spec fn Trial.fits(self, tree: Tree) -> Bool {
+  rollup.fits(tree.shape, @opening.lines)
+    and rollup.fits(tree.shape, @closing.lines)
+    and @lines.size == tree.accounts.size
+    and @flags.size == @closing.flags.size
+}
+
+pub fn entries_before(entries: [DatedEntry], period: Period) -> List<Entry> {
+  entries.filter(each => each.date < period.from).map(each => each.entry)
+}
+
+pub fn entries_up_to(entries: [DatedEntry], period: Period) -> List<Entry> {
+  entries.filter(each => each.date <= period.to).map(each => each.entry)
+}
+
 // The rows that stand under different headings in the two reports, in the tree's order.
 pub fn Trial.moved_rows(self) -> List<Size> {
+  require @opening.lines.size == @closing.lines.size
+
+  claim every row in result { row < @closing.lines.size }
+  claim every row, line in @closing.lines {
+    result.has(row) == (line.under != @opening.lines[row].under)
+  }
+
+  claim every at in 1..result.size { result[at - 1] < result[at] }
+
   var rows = List<Size>()
   for row, line in @closing.lines {
     if line.under != @opening.lines[row].under { rows.push(row) }
@@ -51,19 +177,12 @@ fn figures(opening: Turnover, earlier: Turnover, closing: Turnover) -> Figures {
   }
 }
 
-fn line_figures(tree: Tree, opening: Report, closing: Report) -> List<Figures> {
-  earlier = rollup.add_up_as(tree.shape, closing.lines, opening.lines.map(line => line.own))
-  List.filled_by(
-    earlier.size,
-    row => figures(opening.lines[row].total, earlier[row].total, closing.lines[row].total),
-  )
-}
+// Returns what each of the closing flags held at the opening. An account that the tree doesn't list
+// had no flag then if its first entry is in the period.
+fn opening_amounts(opening: [Flag], closing: [Flag]) -> List<Turnover> {
+  claim result.size == closing.size
+  claim every at, flag in closing { is_amount_of(result[at], flag.number, opening) }
 
-// An account that the tree doesn't list has no opening flag if its first entry is in the period.
-fn flag_figures(opening: [Flag], closing: [Flag]) -> List<Figures> {
   amounts = Map.of(opening, flag => (flag.number, flag.amount))
-  closing.map(flag => {
-    earlier = amounts.get(flag.number) else Turnover {}
-    figures(earlier, earlier, flag.amount)
-  })
+  closing.map(flag => amounts.get(flag.number) else Turnover {})
 }
