@@ -148,8 +148,34 @@ pub fn trial_balance(tree: Tree, trial: Trial, period: Period) -> Text {
   text
 }
 
+// Whether a row of a trial balance has this number, and these figures under their titles.
+spec fn shows_figures(cells: [Text], number: Str, figures: Figures) -> Bool {
+  cells.size == 8
+    and cells[0] == number
+    and cells[2] == with_side(figures.opening)
+    and cells[3] == figure(figures.turnover.debits)
+    and cells[4] == figure(figures.turnover.credits)
+    and (if figures.moved == 0 { cells[5] == "" } else { cells[5] == with_side(figures.moved) })
+    and cells[6] == with_side(figures.closing)
+}
+
 fn trial_rows(tree: Tree, trial: Trial) -> List<List<Text>> {
   proved require trial.fits(tree)
+
+  // **The table has the closing report's rows,** in the same order.
+  spec shown = outline.items(tree, trial.closing)
+  claim result.size == 1 + shown.size + trial.flags.size + 1
+  claim result[0] == ["Number", "Account", "Opening", "Debits", "Credits", "Moved", "Closing"]
+  claim every at, item in shown {
+    shows_figures(result[1 + at], tree.accounts[item.row].number, trial.lines[item.row])
+  }
+
+  claim every at, flag in trial.closing.flags {
+    cells = result[1 + shown.size + at]
+    shows_figures(cells, flag.number, trial.flags[at]) and cells[7].starts_with("NO PLACE")
+  }
+
+  claim shows_figures(result[result.size - 1], "", trial.grand_total)
 
   var rows: List<List<Text>> = [
     ["Number", "Account", "Opening", "Debits", "Credits", "Moved", "Closing"],

@@ -11,7 +11,7 @@ import ./prefixes
 import ./report { Report }
 import ./sheets
 import ./tree { Tree }
-import ./trial { Trial }
+import ./trial { Time, Trial, posted }
 
 // Adds up account totals by a declared tree, and compares them with the old prefix-based ones.
 data Options { command: Command }
@@ -114,15 +114,35 @@ fn compare(tree: Tree, entries: [Entry]) -> Outcome {
   Outcome { output: layout.comparison(tree, report, found), warnings }.with_imbalance(report)
 }
 
+spec fn is_total(total: Turnover, entries: [DatedEntry], period: Period, time: Time) -> Bool {
+  total.debits == posted(entries, period, time, :debit, _ => true)
+    and total.credits == posted(entries, period, time, :credit, _ => true)
+}
+
 fn close_period(tree: Tree, entries: [DatedEntry], period: Period) -> Outcome {
+  // **The entries before the period and those in it are judged separately,** and the output ends
+  // with each exact difference.
+  claim any earlier: Turnover {
+    any turnover: Turnover {
+      is_total(earlier, entries, period, :before)
+        and is_total(turnover, entries, period, :during)
+        and result.warnings.has("the books are out of balance")
+          == (earlier.debits != earlier.credits or turnover.debits != turnover.credits)
+        and result.output.ends_with(
+          (layout.imbalance(earlier, " before the period") else "")
+            + (layout.imbalance(turnover, " in the period") else "")
+        )
+    }
+  }
+
   trial = Trial(tree, entries, period)
   before = layout.imbalance(trial.opening.grand_total, " before the period")
   during = layout.imbalance(trial.grand_total.turnover, " in the period")
   var warnings = flag_warnings(trial.closing)
   if before is not none or during is not none { warnings.push("the books are out of balance") }
 
-  output = layout.trial_balance(tree, trial, period) + (before else "") + (during else "")
-  Outcome { output, warnings }
+  ending = (before else "") + (during else "")
+  Outcome { output: layout.trial_balance(tree, trial, period) + ending, warnings }
 }
 
 fn Outcome.with_imbalance(take self, report: Report) -> Outcome {

@@ -96,6 +96,10 @@ pub fn Trial.new(tree: Tree, entries: [DatedEntry], period: Period) -> Trial {
   // **Every entry up to the period's end counts exactly once in the grand total,** and the others
   // are counted as left out.
   claim result.grand_total.are_of(entries, period, _ => true) and result.grand_total.moved == 0
+  claim every side: Side {
+    result.opening.grand_total.on(side) == posted(entries, period, :before, side, _ => true)
+  }
+
   claim result.left_out == entries.count(each => time_of(each.date, period) is :after)
 
   opening = Report(tree, entries_before(entries, period))
@@ -132,6 +136,46 @@ pub fn Trial.new(tree: Tree, entries: [DatedEntry], period: Period) -> Trial {
   }
 }
 
+// **Each row's Closing is its Opening in the next period.**
+pub proof fn closing_opens_next(
+  tree: Tree,
+  entries: [DatedEntry],
+  period: Period,
+  following: Period,
+) {
+  // The periods don't overlap, and no day lies between them.
+  require every date: Date { (date <= period.to) == (date < following.from) }
+
+  claim if Trial(tree, entries, period) returns first
+      and Trial(tree, entries, following) returns next {
+    next.grand_total.opening == first.grand_total.closing
+      and every row, line in first.lines { next.lines[row].opening == line.closing }
+  }
+
+  claim if Trial(tree, entries, period) returns first
+      and Trial(tree, entries, following) returns next {
+    every at, flag in first.closing.flags {
+      any later in 0..next.flags.size {
+        next.closing.flags[later].number == flag.number
+          and next.flags[later].opening == first.flags[at].closing
+      }
+    }
+  }
+
+  filter_same(entries, each => each.date <= period.to, each => each.date < following.from)
+  prove period.to < following.from
+  stays_flagged(tree, entries, period, following)
+  if Trial(tree, entries, period) returns first and Trial(tree, entries, following) returns next {
+    prove every at, flag in first.closing.flags {
+      every later, same in next.closing.flags {
+        if same.number == flag.number { next.flags[later].opening == first.flags[at].closing }
+      }
+    } by {
+      sums_carry_over(entries, period, following, flag.number)
+    }
+  }
+}
+
 pub spec fn Trial.fits(self, tree: Tree) -> Bool {
   rollup.fits(tree.shape, @opening.lines)
     and rollup.fits(tree.shape, @closing.lines)
@@ -140,10 +184,16 @@ pub spec fn Trial.fits(self, tree: Tree) -> Bool {
 }
 
 pub fn entries_before(entries: [DatedEntry], period: Period) -> List<Entry> {
+  claim result
+    == entries.filter(each => time_of(each.date, period) is :before).map(each => each.entry)
+
   entries.filter(each => each.date < period.from).map(each => each.entry)
 }
 
 pub fn entries_up_to(entries: [DatedEntry], period: Period) -> List<Entry> {
+  claim result
+    == entries.filter(each => time_of(each.date, period) is not :after).map(each => each.entry)
+
   entries.filter(each => each.date <= period.to).map(each => each.entry)
 }
 

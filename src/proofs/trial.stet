@@ -93,3 +93,38 @@ spec fn is_amount_of(amount: Turnover, number: Text, flags: [Flag]) -> Bool {
     amount == Turnover {}
   }
 }
+
+// Later entries never take a flag away.
+proof fn stays_flagged(tree: Tree, entries: [DatedEntry], period: Period, following: Period) {
+  require period.to <= following.to
+
+  claim if Report(tree, entries_up_to(entries, period)) returns first
+      and Report(tree, entries_up_to(entries, following)) returns next {
+    every flag in first.flags { next.flags.any(later => later.number == flag.number) }
+  }
+
+  prove every entry in entries_up_to(entries, period) {
+    entries_up_to(entries, following).has(entry)
+  }
+
+  if Report(tree, entries_up_to(entries, period)) returns first
+      and Report(tree, entries_up_to(entries, following)) returns next {
+    prove every flag in first.flags { next.flags.any(later => later.number == flag.number) } by {
+      if tree.find(flag.number) is some(row) {
+        prove not tree.shape.has_place(row)
+      } else {
+        prove entries_up_to(entries, following).any(entry => entry.account == flag.number)
+      }
+    }
+  }
+}
+
+proof fn sums_carry_over(entries: [DatedEntry], period: Period, following: Period, number: Text) {
+  require every date: Date { (date <= period.to) == (date < following.from) }
+
+  claim every side: Side {
+    posted(entries, following, :before, side, each => each == number)
+      == posted(entries, period, :before, side, each => each == number)
+        + posted(entries, period, :during, side, each => each == number)
+  }
+}
