@@ -123,9 +123,24 @@ Their output then ends with the line that says which is greater, and by exactly 
 the warnings into a message and an exit code, and that books that balance get no such line, are only
 tested.
 
+**The trial balance,** as far as the cells of its table (src/trial.stet, layout.stet and main.stet):
+- The opening and closing reports are the reports of the entries before FROM and up to TO. The table
+  has the closing report's rows, in its order, with each figure under its title.
+- A line's Opening and Closing are its balances in those reports. Its Debits and Credits are the
+  period's entries on the accounts that it holds in the closing report, and its Moved is their
+  earlier balance less Opening. An account with no place has its own figures, and no Moved.
+- On every row, Opening, Debits, Credits and Moved add up to Closing.
+- Each row's Closing is its Opening in the next period, given the same tree and entries.
+- Every entry up to TO counts exactly once in the grand total, and the rest are counted as left out.
+- The lines that are found to have moved are exactly those whose heading differs, in the tree's
+  order. Printing them and the count is only tested.
+- "Out of balance" is among the warnings exactly when the entries before the period don't balance,
+  or those in it don't. The output then ends with each exact difference. That it has no such line
+  otherwise is only tested, as is the exit code.
+
 **Renumbering** (src/renumbering.stet) changes no line's debits, credits or Balance, and not the
 grand total, in whatever order the rows of the two files then come. The same accounts are flagged,
-with the same amounts.
+with the same amounts. It changes no figure of a trial balance either.
 
 **The old report.** Nothing is proved about the Python, or about handing it the books and matching
 its answers to the lines. These use `old_amount` in src/prefixes.stet, which says what we take it to
@@ -149,12 +164,13 @@ Tested on generated input:
   that's written out reads back the same.
 - Other columns change nothing, whatever they're called.
 - An amount in another country's style is read as it was meant, or is refused.
+- A day is read back from each of the three ways to write it.
 - The real Python agrees with `old_amount`.
-- What `report`, `old` and `compare` print is read back by column, and compared with a slow model
-  (src/slow.tests), as are their exit codes. Only these tests and examples cover turning an amount
-  into text, lining up and indenting the cells, names and notes, the order of lines under one
-  heading, and all of the text of `old` and `compare` but the line on the balance.
+- What `report`, `trial`, `old` and `compare` print is read back by column, and compared with a slow
+  model (src/slow.tests), as are their exit codes. Only these tests and examples cover turning an
+  amount into text with its D or C, lining up and indenting the cells, names and notes, the order of
+  lines under one heading, and all of the text of `old` and `compare` but the line on the balance.
 
-Tested by examples: the command `check`, the reason given for a flag, the commas in a figure, the
-messages for bad input, a failure in the Python, and the limit on amounts that keeps sums from
-overflowing.
+Tested by examples: the command `check`, the reason given for a flag, the commas in a figure, which
+dates are refused, the messages for bad input, a failure in the Python, and the limit on amounts
+that keeps sums from overflowing.

@@ -1,12 +1,16 @@
 // Proves that renumbering changes no amount, even if the files are then sorted again.
-part proofs/renumbering
+part proofs/renumbering, proofs/renumbered_trial
 
-import ./books { Entry, Money, Side }
+import time { Date }
+import ./books { DatedEntry, Entry, Money, Side }
+import ./dates { Period }
 import ./outline { balance_of }
 import ./report { Flag, Report, entered }
 import ./rollup { Line }
 import ./shape { Link, Shape }
+import ./subtotals { counts_toward, is_within }
 import ./tree { Account, Tree, is_pair }
+import ./trial { Figures, Time, Trial, entries_before, entries_up_to, posted }
 
 // Whether `after` is `before` with new numbers. Its name may have changed too.
 spec fn becomes(before: Account, after: Account, renumber: fn(Text) -> Text) -> Bool {
@@ -99,4 +103,68 @@ pub proof fn keeps_amounts(
       side_is_kept(a.shape, first.lines, b.shape, second.lines, pairing, row)
     }
   }
+}
+
+spec fn are_same_dated_entries(
+  in_a: [DatedEntry],
+  in_b: [DatedEntry],
+  renumber: fn(Text) -> Text,
+) -> Bool {
+  is_permutation(
+    in_a.map(each => (each.date, renumber(each.entry.account), each.entry.amount)),
+    in_b.map(each => (each.date, Text(each.entry.account), each.entry.amount)),
+  )
+}
+
+// **Nor does it change an amount in a trial balance,** on a line, a flag or the grand total.
+pub proof fn keeps_trial_balance(
+  a: Tree,
+  in_a: [DatedEntry],
+  first: Trial,
+  b: Tree,
+  in_b: [DatedEntry],
+  second: Trial,
+  period: Period,
+  renumber: fn(Text) -> Text,
+) {
+  require is_same_tree(a, b, renumber) and are_same_dated_entries(in_a, in_b, renumber)
+  require first.is_of(a, in_a, period) and second.is_of(b, in_b, period)
+
+  claim every row, before in a.accounts {
+    every moved, after in b.accounts {
+      if after.number == renumber(before.number) { first.lines[row] == second.lines[moved] }
+    }
+  } by {
+    line_is_kept(a, in_a, first, b, in_b, second, period, renumber, row, moved)
+  }
+
+  claim every at, before in first.closing.flags {
+    every moved, after in second.closing.flags {
+      if after.number == renumber(before.number) { first.flags[at] == second.flags[moved] }
+    }
+  } by {
+    figures_are_kept(
+      in_a,
+      first.flags[at],
+      number => number == before.number,
+      in_b,
+      second.flags[moved],
+      number => number == after.number,
+      period,
+      renumber,
+    )
+  }
+
+  claim first.grand_total == second.grand_total
+
+  figures_are_kept(
+    in_a,
+    first.grand_total,
+    _ => true,
+    in_b,
+    second.grand_total,
+    _ => true,
+    period,
+    renumber,
+  )
 }

@@ -102,6 +102,8 @@ pub fn Trial.new(tree: Tree, entries: [DatedEntry], period: Period) -> Trial {
 
   claim result.left_out == entries.count(each => time_of(each.date, period) is :after)
 
+  claim result.is_of(tree, entries, period)
+
   opening = Report(tree, entries_before(entries, period))
   closing = Report(tree, entries_up_to(entries, period))
   earlier = rollup.add_up_as(tree.shape, closing.lines, opening.lines.map(line => line.own))
@@ -174,6 +176,26 @@ pub proof fn closing_opens_next(
       sums_carry_over(entries, period, following, flag.number)
     }
   }
+}
+
+// The claims of Trial.new that other proofs build on.
+pub spec fn Trial.is_of(self, tree: Tree, entries: [DatedEntry], period: Period) -> Bool {
+  @fits(tree)
+    and @opening.is_of(tree, entries_before(entries, period))
+    and @closing.is_of(tree, entries_up_to(entries, period))
+    and (every row, line in @lines {
+      line.add_up()
+        and line.opening == @opening.lines[row].total.debits - @opening.lines[row].total.credits
+        and line.are_of(entries, period, number => counts_toward(tree, @closing.lines, number, row))
+    })
+    and (every at, flag in @closing.flags {
+      @flags[at].add_up()
+        and @flags[at].moved == 0
+        and @flags[at].are_of(entries, period, number => number == flag.number)
+    })
+    and @grand_total.add_up()
+    and @grand_total.moved == 0
+    and @grand_total.are_of(entries, period, _ => true)
 }
 
 pub spec fn Trial.fits(self, tree: Tree) -> Bool {
