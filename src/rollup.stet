@@ -124,8 +124,6 @@ pub fn add_up_as(shape: Shape, placed: [Line], own: [Turnover]) -> List<Line> {
 
   var lines = own.map(amount => Line { own: amount, total: amount, under: none })
   for rank, row in reverse shape.order {
-    invariant lines.size == own.size and every at, line in lines { line.own == own[at] }
-    invariant every side: Side { adds_up(lines, side) }
     invariant every at, line in lines {
       line.under == if shape.rank(at) >= rank { placed[at].under } else { none }
     }

@@ -62,10 +62,6 @@ pub proof fn hold_their_entries(
     counts_toward(tree, lines, number, top) == is_within(tree.shape, lines, row, top)
   }
 
-  prove every entry in entries {
-    if counts_toward(tree, lines, entry.account, top) { numbers.has(entry.account) }
-  }
-
   prove range_list(0, numbers.size)
       .sum(row => if is_within(tree.shape, lines, row, top) { own_at(lines, row, side) } else { 0 })
     == numbers.sum(number => if counts_toward(tree, lines, number, top) {

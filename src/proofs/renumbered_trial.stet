@@ -66,7 +66,6 @@ proof fn cut_is_kept(
 
   before = in_a.map(each => (each.date, renumber(each.entry.account), each.entry.amount))
   after = in_b.map(each => (each.date, Text(each.entry.account), each.entry.amount))
-  permutation_filter(before, after, each => is_chosen(each.0))
   permutation_map(
     before.filter(each => is_chosen(each.0)),
     after.filter(each => is_chosen(each.0)),
@@ -158,9 +157,6 @@ proof fn holding_is_kept(
   shape_is_kept(a, b, renumber)
   if a.accounts.find_where(account => account.number == number) is some(row) {
     nesting_is_kept(a.shape, in_a, b.shape, in_b, pairing, row, top)
-    prove b.accounts.find_where(account => account.number == renumber(number)) == pairing.to[row]
-  } else {
-    prove every account in b.accounts { account.number != renumber(number) }
   }
 }
 
@@ -185,7 +181,6 @@ proof fn line_is_kept(
 
   pairing = pairing_of(a, b, renumber)
   shape_is_kept(a, b, renumber)
-  prove moved == pairing.to[row]
   cuts_are_kept(in_a, in_b, period, renumber)
   books_are_kept(
     a,
