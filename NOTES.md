@@ -1,16 +1,22 @@
 # Notes
 
 ## Open questions
-None.
+`--hide-empty` was asked to leave out each row whose amounts are all zero. Two kinds of such rows
+are kept, because the rules below come first. Should either go?
+- **A NO PLACE row** (rule 3). Without it, nothing would say which account has no place, or why.
+- **A heading with a row under it that stays** (rule 4), such as fixed assets that are fully
+  depreciated. Without it, its lines would read as part of whichever heading came before.
 
 ## Rules that must always hold
 1. Every account that takes entries counts exactly once in the grand total.
 2. Renumbering accounts without changing the tree never changes an amount, even if the files are
    then sorted again.
 3. An account with no place in the report is flagged, and never silently left out. Each account is
-   either shown once or flagged once.
+   either shown once or flagged once, except that `--hide-empty` leaves out empty lines that have a
+   place. It never leaves out a flag.
 4. Every subtotal is the line's own entries plus the lines that are shown under it. A trial
    balance's Opening is the opening report's subtotal, so it's of the lines that were shown there.
+   `--hide-empty` never leaves out the heading of a line that it prints.
 5. A line changes sides when its balance reverses, and only then, and only if the tree says where
    to.
 6. A tree that's derived from the old numbering gives the old report's amounts, less the entries on
@@ -19,15 +25,18 @@ None.
 7. Every difference from the old report is traced to the cent, or else is called unexplained.
 8. `report`, `check` and `compare` warn exactly when all the entries' debits differ from all their
    credits, and give the exact difference.
-9. Each line of a pair is shown once or flagged once, counts once in the grand total, and changes
-   sides exactly when its balance has reversed. A pair is two accounts of kind `line` that name each
-   other in `when_reversed`.
+9. Each line of a pair is shown once or flagged once, as in rule 3, counts once in the grand total,
+   and changes sides exactly when its balance has reversed. A pair is two accounts of kind `line`
+   that name each other in `when_reversed`.
 10. On every row of a trial balance, Opening, Debits, Credits and Moved add up to Closing.
 11. Each row's Closing is its Opening in the next period.
 12. In a trial balance, every entry up to TO counts exactly once in the grand total, and renumbering
     changes no amount. A later entry is only counted as left out, and causes no flag or warning.
 13. `trial` warns exactly when the entries before the period don't balance, or those in it don't,
     even if the two cancel, and gives each exact difference.
+14. Every row that's printed, the Grand total included, has the same amounts with `--hide-empty` as
+    without it.
+15. A row with an amount that isn't zero is never left out.
 
 ## Other rules
 - legacy/subtotals.py stands as the old function, and examples/ as the customers' books. The
@@ -41,7 +50,8 @@ None.
 - Any account may take entries, even a heading, as in the old function.
 - Spaces of any kind around a cell are dropped, no-break ones included. Numbers are then compared
   exactly as written: 1.1, 1.10 and 01.1 differ.
-- Lines are printed in the order of the tree's rows, with those that have no entries too.
+- Lines are printed in the order of the tree's rows, with those that have no entries too, unless
+  `--hide-empty` is given.
 - A heading may change sides. It goes by its subtotal, and takes the lines under it along.
 - A balance of zero hasn't reversed. A heading's balance is taken after the lines that change sides
   have left it or joined it.
@@ -70,3 +80,4 @@ None.
 - `trial` checks the rows after TO like any others, so they count toward the limit on amounts.
 - A line gets a MOVED line whenever its heading differs, even if it brought no balance along. If it
   left and came back within the period, it gets none.
+- With `--hide-empty`, a MOVED line may name a line or a heading that the table leaves out.
