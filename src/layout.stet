@@ -4,7 +4,7 @@ import unicode
 import ./books { Listing, Money, Turnover }
 import ./dates { Period }
 import ./differences { Cause, Difference, Move }
-import ./outline
+import ./outline { Item }
 import ./report { Report }
 import ./rollup
 import ./tree { Account, Tree }
@@ -23,10 +23,19 @@ pub fn old_report(chart: [Listing], amounts: [Money]) -> Text {
   unicode.format_table(rows, [:left, :left, :right])
 }
 
-pub fn new_report(tree: Tree, report: Report) -> Text {
+pub fn new_report(tree: Tree, report: Report, hide_empty: Bool) -> Text {
   proved require rollup.fits(tree.shape, report.lines)
 
-  unicode.format_table(report_rows(tree, report), [:left, :left, :right, :right, :right])
+  rows = report_rows(tree, report, hide_empty)
+  unicode.format_table(rows, [:left, :left, :right, :right, :right])
+}
+
+// The lines that a report prints.
+fn report_items(tree: Tree, report: Report, hide_empty: Bool) -> List<Item> {
+  proved require rollup.fits(tree.shape, report.lines)
+
+  if not hide_empty { return outline.items(tree, report) }
+  outline.without_empty(tree, report, report.lines.map(line => line.total == Turnover {}))
 }
 
 // Whether a row of the report has these under Number, Debits, Credits and Balance.
@@ -38,11 +47,12 @@ spec fn shows(cells: [Text], number: Str, total: Turnover, balance: Str) -> Bool
     and cells[4] == balance
 }
 
-fn report_rows(tree: Tree, report: Report) -> List<List<Text>> {
+fn report_rows(tree: Tree, report: Report, hide_empty: Bool) -> List<List<Text>> {
   proved require rollup.fits(tree.shape, report.lines)
 
-  // **The table has a row for each line, for each flag and for the grand total,** and no other.
-  spec shown = outline.items(tree, report)
+  // **The table has a row for each of those lines, for each flag and for the grand total,** and no
+  // other.
+  spec shown = report_items(tree, report, hide_empty)
   claim result.size == 1 + shown.size + report.flags.size + 1
   claim result[0] == ["Number", "Account", "Debits", "Credits", "Balance"]
   claim every at, item in shown {
@@ -62,7 +72,7 @@ fn report_rows(tree: Tree, report: Report) -> List<List<Text>> {
   claim shows(result[result.size - 1], "", report.grand_total, "")
 
   var rows: List<List<Text>> = [["Number", "Account", "Debits", "Credits", "Balance"]]
-  for item in outline.items(tree, report) {
+  for item in report_items(tree, report, hide_empty) {
     account = tree.accounts[item.row]
     total = report.lines[item.row].total
     name = "  ".repeat(item.depth) + account.name

@@ -17,12 +17,16 @@ import ./trial { Time, Trial, posted }
 data Options { command: Command }
 
 type Command =
-  | report(tree: cli.File, entries: cli.File)  // print the totals by a declared tree
+  | report(tree: cli.File, entries: cli.File, View)  // print the totals by a declared tree
   | derive(chart: cli.File)  // print the tree that the old numbering implies
   | check(chart: cli.File, entries: cli.File)  // test that the derived tree gives the old amounts
   | compare(tree: cli.File, entries: cli.File)  // trace each difference from the old amounts
   | old(chart: cli.File, entries: cli.File)  // print the old Python function's subtotals
   | trial(tree: cli.File, entries: cli.File, from: Text, to: Text)  // print a trial balance
+
+data View {
+  hide_empty: Bool,  // leave out the rows whose amounts are all zero
+}
 
 Options is cli.Cli { command as "COMMAND" }
 
@@ -48,9 +52,9 @@ data Outcome { output: Text, warnings: List<Text> = [] }
 
 fn run(command: Command) -> Outcome {
   match command {
-    :report(tree_file, entries_file) => {
+    :report(tree_file, entries_file, view) => {
       tree = load(tree_file, sheets.read_tree)
-      add_up(tree, load(entries_file, sheets.read_entries))
+      add_up(tree, load(entries_file, sheets.read_entries), view)
     }
     :derive(chart_file) => {
       tree = prefixes.derive(load(chart_file, sheets.read_chart))
@@ -91,12 +95,12 @@ spec fn Outcome.tells_of_balance(self, entries: [Entry]) -> Bool {
     })
 }
 
-fn add_up(tree: Tree, entries: [Entry]) -> Outcome {
+fn add_up(tree: Tree, entries: [Entry], view: View) -> Outcome {
   claim result.tells_of_balance(entries)
 
   report = Report(tree, entries)
   Outcome {
-    output: layout.new_report(tree, report),
+    output: layout.new_report(tree, report, view.hide_empty),
     warnings: flag_warnings(report),
   }.with_imbalance(report)
 }

@@ -938,3 +938,183 @@ fn entries_on(postings: [DatedPosting], numbering: Numbering, from: Int, to: Int
   chosen = postings.filter(each => from <= each.day <= to)
   samples.entries(chosen.map(each => each.posting), numbering, unit: 456.07)
 }
+
+const catalogue = """
+  number,name,kind,parent,side,when_reversed
+  100,Activo,section,,debit,
+  102,Bancos,line,100,debit,
+  102.1,Cheques,line,102,debit,202
+  105,Clientes,line,100,debit,
+  115.01.001,Inventario de mercancias en transito,line,100,debit,
+  200,Pasivo,section,,credit,
+  202,Acreedores,line,200,credit,
+  400,Ingresos,section,,credit,
+  401,Ventas,line,400,credit,
+  402,Devoluciones,offset,400,debit,
+  600,Gastos,section,,debit,
+
+  """
+
+fn run_with(command: Str, tree: Str, entries: Str) -> CommandResult {
+  write_file("tree", tree)
+  write_file("entries", entries)
+  run_command(command)
+}
+
+test "report prints the empty rows unless it's asked not to" with scenarios {
+  with_examples(() => {
+    entries = """
+      date,account,debit,credit
+      2027-01-05,105,500.00,
+      2027-01-05,401,,500.00
+      2027-01-20,102.1,500.00,
+      2027-01-20,105,,500.00
+
+      """
+
+    result = run_with("report tree entries", catalogue, entries)
+    expect result.exit_code == 0
+    expect result.stderr == ""
+    expect result.stdout == """
+      Number      Account                                   Debits   Credits  Balance
+      100         Activo                                  1,000.00    500.00   500.00  debit
+      102           Bancos                                  500.00      0.00   500.00
+      102.1           Cheques                               500.00      0.00   500.00
+      105           Clientes                                500.00    500.00     0.00
+      115.01.001    Inventario de mercancias en transito      0.00      0.00     0.00
+      200         Pasivo                                      0.00      0.00     0.00  credit
+      202           Acreedores                                0.00      0.00     0.00
+      400         Ingresos                                    0.00    500.00   500.00  credit
+      401           Ventas                                    0.00    500.00   500.00
+      402           Devoluciones                              0.00      0.00     0.00  offset
+      600         Gastos                                      0.00      0.00     0.00  debit
+                  Grand total                             1,000.00  1,000.00
+
+      """
+  })
+}
+
+test "--hide-empty keeps a settled account, and leaves out one whose entry was undone"
+    with scenarios {
+  with_examples(() => {
+    entries = """
+      date,account,debit,credit
+      2027-01-05,105,500.00,
+      2027-01-05,401,,500.00
+      2027-01-20,102.1,500.00,
+      2027-01-20,105,,500.00
+      2027-01-21,402,30.00,
+      2027-01-22,402,-30.00,
+
+      """
+
+    result = run_with("report --hide-empty tree entries", catalogue, entries)
+    expect result.exit_code == 0
+    expect result.stderr == ""
+    expect result.stdout == """
+      Number  Account        Debits   Credits  Balance
+      100     Activo       1,000.00    500.00   500.00  debit
+      102       Bancos       500.00      0.00   500.00
+      102.1       Cheques    500.00      0.00   500.00
+      105       Clientes     500.00    500.00     0.00
+      400     Ingresos         0.00    500.00   500.00  credit
+      401       Ventas         0.00    500.00   500.00
+              Grand total  1,000.00  1,000.00
+
+      """
+  })
+}
+
+test "--hide-empty leaves out the headings that a line has left" with scenarios {
+  with_examples(() => {
+    entries = """
+      date,account,debit,credit
+      2027-01-05,600,1200.00,
+      2027-01-05,102.1,,1200.00
+
+      """
+
+    result = run_with("report tree entries --hide-empty", catalogue, entries)
+    expect result.exit_code == 0
+    expect result.stderr == ""
+    expect result.stdout == """
+      Number  Account         Debits   Credits   Balance
+      200     Pasivo            0.00  1,200.00  1,200.00  credit
+      202       Acreedores      0.00  1,200.00  1,200.00
+      102.1       Cheques       0.00  1,200.00  1,200.00  changed sides, from 102
+      600     Gastos        1,200.00      0.00  1,200.00  debit
+              Grand total   1,200.00  1,200.00
+
+      """
+  })
+}
+
+test "--hide-empty still warns of books that don't balance" with scenarios {
+  with_examples(() => {
+    entries = """
+      date,account,debit,credit
+      2027-01-05,105,500.00,
+      2027-01-05,401,,499.99
+
+      """
+
+    result = run_with("report --hide-empty tree entries", catalogue, entries)
+    expect result.exit_code == 1
+    expect result.stderr == out_of_balance
+    expect result.stdout == """
+      Number  Account      Debits  Credits  Balance
+      100     Activo       500.00     0.00   500.00  debit
+      105       Clientes   500.00     0.00   500.00
+      400     Ingresos       0.00   499.99   499.99  credit
+      401       Ventas       0.00   499.99   499.99
+              Grand total  500.00   499.99
+      OUT OF BALANCE: debits exceed credits by 0.01
+
+      """
+  })
+}
+
+test "--hide-empty keeps a flag whose amounts are all zero" with scenarios {
+  with_examples(() => {
+    tree = "{catalogue}213,IVA,line,210,credit,\n"
+    result = run_on("report --hide-empty", tree, "899,5.00,\n899,-5.00,\n")
+    expect result.exit_code == 1
+    expect result.stderr == "totals: the report has no place for 2 accounts\n"
+    expect result.stdout == """
+      Number  Account      Debits  Credits  Balance
+      213     IVA            0.00     0.00           NO PLACE: its parent, 210, isn't in the tree
+      899                    0.00     0.00           NO PLACE: it isn't in the tree
+              Grand total    0.00     0.00
+
+      """
+  })
+}
+
+test "--hide-empty keeps the empty headings above a line that stays" with scenarios {
+  with_examples(() => {
+    result = run_on("report --hide-empty", catalogue, "102.1,30.00,\n102,-30.00,\n")
+    expect result.exit_code == 0
+    expect result.stdout == """
+      Number  Account      Debits  Credits  Balance
+      100     Activo         0.00     0.00     0.00  debit
+      102       Bancos       0.00     0.00     0.00
+      102.1       Cheques   30.00     0.00    30.00
+              Grand total    0.00     0.00
+
+      """
+  })
+}
+
+test "the other commands refuse --hide-empty" with scenarios {
+  with_examples(() => {
+    result = run_command(
+      each(
+        "compare --hide-empty mexico/tree.csv mexico/entries.csv",
+        "check brazil/chart.csv brazil/entries.csv --hide-empty",
+        "old brazil/chart.csv --hide-empty brazil/entries.csv",
+        "derive --hide-empty brazil/chart.csv",
+      )
+    )
+    expect result.exit_code == 2 and result.stdout == "" and result.stderr.contains("--hide-empty")
+  })
+}

@@ -1,7 +1,7 @@
 // Puts a report's lines in the order that they're printed in.
 import ./books { Money, Side }
 import ./report { Report }
-import ./rollup
+import ./rollup { Line }
 import ./tree { Tree }
 
 // A balance is shown on its section's side, so that the lines under a heading add up to it as
@@ -128,6 +128,30 @@ pub fn items(tree: Tree, report: Report) -> List<Item> {
   }
 
   found
+}
+
+// Returns `items` without the rows that are empty. An empty heading stays if a line under it does,
+// or that line would read as part of the heading before.
+pub fn without_empty(tree: Tree, report: Report, is_empty: [Bool]) -> List<Item> {
+  proved require rollup.fits(tree.shape, report.lines) and is_empty.size == report.lines.size
+
+  stays = with_headings(report.lines, is_empty)
+  items(tree, report).filter(item => stays[item.row])
+}
+
+// Marks each row that isn't empty, and every heading above it.
+fn with_headings(lines: [Line], is_empty: [Bool]) -> List<Bool> {
+  var stays = List.filled(lines.size, false)
+  for row in 0..lines.size {
+    if is_empty[row] { continue }
+    var next: Size? = row
+    while next is some(at) and not stays[at] {
+      stays[at] = true
+      next = lines[at].under
+    }
+  }
+
+  stays
 }
 
 // Whether a row could be printed next, at this depth and on this side.
