@@ -67,6 +67,21 @@ Lines like these follow the table, where they apply:
 
 Either of the last two gives exit code 1, even if they cancel, and so does an account with no place.
 
+## Leaving out empty rows
+`report` and `trial` take `--hide-empty`, anywhere after the command's name:
+
+    out/totals report --hide-empty examples/mexico/tree.csv examples/mexico/entries.csv
+
+It leaves out each row whose amounts are all zero, whether or not the account has entries. One with
+equal debits and credits stays, and so does one that only carries a balance forward. These are
+printed even if they're all zeros:
+- the Grand total
+- an account with no place, which is always flagged
+- a heading with a row under it that stays, which would otherwise read as part of another heading
+
+The columns are only as wide as what's left needs. Nothing else changes: no amount, order, indent or
+note, no line before or after the table, and not the exit code. The other commands refuse it.
+
 ## The files
 They're CSV in UTF-8, with a header. Other columns are ignored, so a tree can serve as a chart.
 Amounts are written `1234.50`, or `1234,50` in a file that's separated by semicolons, and have no

@@ -134,10 +134,10 @@ pub fn imbalance(grand_total: Turnover, when: Str = "") -> Text? {
 }
 
 // All that `trial` prints, but for the lines on the balance.
-pub fn trial_balance(tree: Tree, trial: Trial, period: Period) -> Text {
+pub fn trial_balance(tree: Tree, trial: Trial, period: Period, hide_empty: Bool) -> Text {
   proved require trial.fits(tree)
 
-  grid = unicode.format_table(trial_rows(tree, trial), [
+  grid = unicode.format_table(trial_rows(tree, trial, hide_empty), [
     :left,
     :left,
     :right,
@@ -158,6 +158,14 @@ pub fn trial_balance(tree: Tree, trial: Trial, period: Period) -> Text {
   text
 }
 
+// The lines that a trial balance prints.
+fn trial_items(tree: Tree, trial: Trial, hide_empty: Bool) -> List<Item> {
+  proved require trial.fits(tree)
+
+  if not hide_empty { return outline.items(tree, trial.closing) }
+  outline.without_empty(tree, trial.closing, trial.lines.map(line => line.is_empty()))
+}
+
 // Whether a row of a trial balance has this number, and these figures under their titles.
 spec fn shows_figures(cells: [Text], number: Str, figures: Figures) -> Bool {
   cells.size == 8
@@ -169,11 +177,12 @@ spec fn shows_figures(cells: [Text], number: Str, figures: Figures) -> Bool {
     and cells[6] == with_side(figures.closing)
 }
 
-fn trial_rows(tree: Tree, trial: Trial) -> List<List<Text>> {
+fn trial_rows(tree: Tree, trial: Trial, hide_empty: Bool) -> List<List<Text>> {
   proved require trial.fits(tree)
 
-  // **The table has the closing report's rows,** in the same order.
-  spec shown = outline.items(tree, trial.closing)
+  // **The table has a row for each of those lines, for each flag and for the grand total,** and no
+  // other.
+  spec shown = trial_items(tree, trial, hide_empty)
   claim result.size == 1 + shown.size + trial.flags.size + 1
   claim result[0] == ["Number", "Account", "Opening", "Debits", "Credits", "Moved", "Closing"]
   claim every at, item in shown {
@@ -190,7 +199,7 @@ fn trial_rows(tree: Tree, trial: Trial) -> List<List<Text>> {
   var rows: List<List<Text>> = [
     ["Number", "Account", "Opening", "Debits", "Credits", "Moved", "Closing"],
   ]
-  for item in outline.items(tree, trial.closing) {
+  for item in trial_items(tree, trial, hide_empty) {
     account = tree.accounts[item.row]
     total = trial.closing.lines[item.row].total
     name = "  ".repeat(item.depth) + account.name

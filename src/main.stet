@@ -14,6 +14,7 @@ import ./tree { Tree }
 import ./trial { Time, Trial, posted }
 
 // Adds up account totals by a declared tree, and compares them with the old prefix-based ones.
+// After report or trial, --hide-empty leaves out the rows whose amounts are all zero.
 data Options { command: Command }
 
 type Command =
@@ -22,7 +23,7 @@ type Command =
   | check(chart: cli.File, entries: cli.File)  // test that the derived tree gives the old amounts
   | compare(tree: cli.File, entries: cli.File)  // trace each difference from the old amounts
   | old(chart: cli.File, entries: cli.File)  // print the old Python function's subtotals
-  | trial(tree: cli.File, entries: cli.File, from: Text, to: Text)  // print a trial balance
+  | trial(tree: cli.File, entries: cli.File, from: Text, to: Text, View)  // print a trial balance
 
 data View {
   hide_empty: Bool,  // leave out the rows whose amounts are all zero
@@ -73,10 +74,10 @@ fn run(command: Command) -> Outcome {
       entries = load(entries_file, sheets.read_entries)
       Outcome { output: layout.old_report(chart, legacy.amounts(chart, entries)) }
     }
-    :trial(tree_file, entries_file, from, to) => {
+    :trial(tree_file, entries_file, from, to, view) => {
       period = read_period(from, to)
       tree = load(tree_file, sheets.read_tree)
-      close_period(tree, load(entries_file, sheets.read_dated_entries), period)
+      close_period(tree, load(entries_file, sheets.read_dated_entries), period, view)
     }
   }
 }
@@ -123,7 +124,7 @@ spec fn is_total(total: Turnover, entries: [DatedEntry], period: Period, time: T
     and total.credits == posted(entries, period, time, :credit, _ => true)
 }
 
-fn close_period(tree: Tree, entries: [DatedEntry], period: Period) -> Outcome {
+fn close_period(tree: Tree, entries: [DatedEntry], period: Period, view: View) -> Outcome {
   // **The entries before the period and those in it are judged separately,** and the output ends
   // with each exact difference.
   claim any earlier: Turnover {
@@ -146,7 +147,7 @@ fn close_period(tree: Tree, entries: [DatedEntry], period: Period) -> Outcome {
   if before is not none or during is not none { warnings.push("the books are out of balance") }
 
   ending = (before else "") + (during else "")
-  Outcome { output: layout.trial_balance(tree, trial, period) + ending, warnings }
+  Outcome { output: layout.trial_balance(tree, trial, period, view.hide_empty) + ending, warnings }
 }
 
 fn Outcome.with_imbalance(take self, report: Report) -> Outcome {

@@ -1118,3 +1118,142 @@ test "the other commands refuse --hide-empty" with scenarios {
     expect result.exit_code == 2 and result.stdout == "" and result.stderr.contains("--hide-empty")
   })
 }
+
+test "trial --hide-empty keeps a balance that's carried, but not a settled account" with scenarios {
+  with_examples(() => {
+    entries = """
+      date,account,debit,credit
+      2026-12-05,105,500.00,
+      2026-12-05,401,,500.00
+      2026-12-20,102.1,500.00,
+      2026-12-20,105,,500.00
+      2027-01-10,600,80.00,
+      2027-01-10,102.1,,80.00
+      2027-02-01,402,20.00,
+      2027-02-01,102.1,,20.00
+
+      """
+
+    result = run_with("trial --hide-empty tree entries 2027-01-01 2027-01-31", catalogue, entries)
+    expect result.exit_code == 0
+    expect result.stderr == ""
+    expect result.stdout == """
+      Trial balance from 2027-01-01 to 2027-01-31
+      Number  Account       Opening  Debits  Credits  Moved   Closing
+      100     Activo       500.00 D    0.00    80.00         420.00 D  debit
+      102       Bancos     500.00 D    0.00    80.00         420.00 D
+      102.1       Cheques  500.00 D    0.00    80.00         420.00 D
+      400     Ingresos     500.00 C    0.00     0.00         500.00 C  credit
+      401       Ventas     500.00 C    0.00     0.00         500.00 C
+      600     Gastos         0.00     80.00     0.00          80.00 D  debit
+              Grand total    0.00     80.00    80.00           0.00
+      Entries after the period, left out: 2
+
+      """
+  })
+}
+
+test "trial --hide-empty keeps the headings that a balance has left" with scenarios {
+  with_examples(() => {
+    entries = """
+      date,account,debit,credit
+      2026-12-05,102.1,500.00,
+      2026-12-05,401,,500.00
+      2027-01-10,600,800.00,
+      2027-01-10,102.1,,800.00
+
+      """
+
+    result = run_with("trial tree entries 1/1/2027 31/1/2027 --hide-empty", catalogue, entries)
+    expect result.exit_code == 0
+    expect result.stderr == ""
+    expect result.stdout == """
+      Trial balance from 2027-01-01 to 2027-01-31
+      Number  Account        Opening  Debits  Credits     Moved   Closing
+      100     Activo        500.00 D    0.00     0.00  500.00 C    0.00    debit
+      102       Bancos      500.00 D    0.00     0.00  500.00 C    0.00
+      200     Pasivo          0.00      0.00   800.00  500.00 D  300.00 C  credit
+      202       Acreedores    0.00      0.00   800.00  500.00 D  300.00 C
+      102.1       Cheques   500.00 D    0.00   800.00            300.00 C  changed sides, from 102
+      400     Ingresos      500.00 C    0.00     0.00            500.00 C  credit
+      401       Ventas      500.00 C    0.00     0.00            500.00 C
+      600     Gastos          0.00    800.00     0.00            800.00 D  debit
+              Grand total     0.00    800.00   800.00              0.00
+      MOVED 102.1: from 102 to 202
+
+      """
+  })
+}
+
+test "trial --hide-empty prints the titles and the grand total, if nothing else" with scenarios {
+  with_examples(() => {
+    entries = """
+      date,account,debit,credit
+      2027-02-05,102.1,500.00,
+      2027-02-05,401,,500.00
+
+      """
+
+    result = run_with("trial tree --hide-empty entries 2027-01-01 2027-01-31", catalogue, entries)
+    expect result.exit_code == 0
+    expect result.stderr == ""
+    expect result.stdout == """
+      Trial balance from 2027-01-01 to 2027-01-31
+      Number  Account      Opening  Debits  Credits  Moved  Closing
+              Grand total   0.00      0.00     0.00          0.00
+      Entries after the period, left out: 2
+
+      """
+  })
+}
+
+test "trial --hide-empty keeps an empty flag, and the heading of a depreciated asset"
+    with scenarios {
+  with_examples(() => {
+    tree = """
+      number,name,kind,parent,side,when_reversed
+      100,Activo,section,,debit,
+      102,Bancos,line,100,debit,
+      150,Activo fijo,line,100,debit,
+      153,Edificios,line,150,debit,
+      154,Equipo,line,150,debit,
+      171,Depreciación,offset,150,credit,
+      300,Capital,section,,credit,
+
+      """
+
+    entries = """
+      date,account,debit,credit
+      2026-12-01,102,50.00,
+      2026-12-01,300,,50.00
+      2026-12-01,154,900.00,
+      2026-12-01,171,,900.00
+      2026-12-02,899,7.00,7.00
+
+      """
+
+    result = run_trial(tree, entries, "2027-01-01 --hide-empty 2027-01-31")
+    expect result.exit_code == 1
+    expect result.stderr == "totals: the report has no place for 1 account\n"
+    expect result.stdout == """
+      Trial balance from 2027-01-01 to 2027-01-31
+      Number  Account            Opening  Debits  Credits  Moved   Closing
+      100     Activo             50.00 D    0.00     0.00          50.00 D  debit
+      102       Bancos           50.00 D    0.00     0.00          50.00 D
+      150       Activo fijo       0.00      0.00     0.00           0.00
+      154         Equipo        900.00 D    0.00     0.00         900.00 D
+      171         Depreciación  900.00 C    0.00     0.00         900.00 C  offset
+      300     Capital            50.00 C    0.00     0.00          50.00 C  credit
+      899                         0.00      0.00     0.00           0.00    NO PLACE: it isn't in the tree
+              Grand total         0.00      0.00     0.00           0.00
+
+      """
+  })
+}
+
+test "the help mentions --hide-empty" with scenarios {
+  with_examples(() => {
+    result = run_command(each("--help", "report --help", "trial --help"))
+    expect result.exit_code == 0 and result.stdout.contains("--hide-empty")
+  })
+}

@@ -12,6 +12,10 @@ import ./tree { Tree }
 // The amounts on one row. Each balance is its debits less its credits, whatever the section.
 pub data Figures { opening: Money, turnover: Turnover, moved: Money, closing: Money }
 
+pub fn Figures.is_empty(self) -> Bool {
+  @opening == 0 and @turnover == Turnover {} and @moved == 0 and @closing == 0
+}
+
 pub data Trial {
   opening: Report,       // of the entries before the period
   closing: Report,       // of those up to its end
