@@ -448,6 +448,25 @@ fn lines_from(model: Model, account: Account, depth: Int) -> List<Text> {
   own + model.shown_under(number).flat_map(child => lines_from(model, child, depth + 1))
 }
 
+fn has_amount(row: Str) -> Bool {
+  row.words().any(word => {
+    (title, some(value)) = word.cut('=') else return false
+    title is "Opening" | "Debits" | "Credits" | "Moved" | "Closing" | "Balance" and value != "0.00"
+  })
+}
+
+fn number_of(row: Str) -> Str { row.trim_prefix("Number=").cut(' ').0 }
+
+// The model's rows that --hide-empty has to print, going by the amounts that each shows.
+fn not_empty(rows: [Text], model: Model) -> List<Text> {
+  used = rows.filter(row => has_amount(row))
+  rows.filter(
+    row => row.contains("Grand total")
+      or row.contains("NO PLACE")
+      or used.any(other => model.counts_toward(number_of(other), number_of(row)))
+  )
+}
+
 test "report prints each of the model's figures in its row and column" (
   rows: Rows,
   postings: List<Posting>,
@@ -469,6 +488,11 @@ test "report prints each of the model's figures in its row and column" (
     // The reason for a flag follows a colon, and tree.tests has those.
     expect columns.read(output).map(row => Text(row.cut(':').0)) == expected
     expect result.exit_code == if unplaced.is_empty() and model.imbalance() is none { 0 } else { 1 }
+
+    short = run_command("report --hide-empty tree entries")
+    expect columns.read(before_imbalance(short, model)).map(row => Text(row.cut(':').0))
+      == not_empty(expected, model)
+    expect short.exit_code == result.exit_code and short.stderr == result.stderr
   })
 }
 
@@ -851,7 +875,7 @@ fn Stages.figures(self, line: Str) -> Text {
 fn Stages.rows(self) -> List<Text> {
   var rows = List<Text>()
   for row in @closing.sections().flat_map(section => lines_from(@closing, section, 0)) {
-    number = row.trim_prefix("Number=").cut(' ').0
+    number = number_of(row)
     note = row.cut_text(" Note=").1.map(text => " Note={text}") else ""
     rows.push("{row.cut_text(" Debits=").0} {@figures(number)}{note}")
   }
@@ -930,6 +954,14 @@ test "trial prints each of the model's figures in its row and column" (
     expect result.stderr.contains("no place") == is_flagged
     expect result.stderr.contains("out of balance") == is_out
     expect result.exit_code == if is_flagged or is_out { 1 } else { 0 }
+
+    short = run_command("trial tree entries {samples.date(from)} {samples.date(to)} --hide-empty")
+    kept = short.stdout.lines()
+    kept_end = kept.size - (lines.size - end)
+    expect columns.read(kept[1..kept_end].join("\n")).map(row => Text(row.cut(':').0))
+      == not_empty(stages.rows(), stages.closing)
+    expect kept[0] == lines[0] and kept[kept_end..] == lines[end..]
+    expect short.exit_code == result.exit_code and short.stderr == result.stderr
   })
 }
 

@@ -1,6 +1,6 @@
 // Compares what's printed with the slow model.
 import ./slow { Model }
-import ./samples { Numbering, Posting, Rows }
+import ./samples { Id, Numbering, Posting, Rows }
 import ./tree { Account }
 
 fn print(model: Model, account: Account, depth: Int, sign: Int) -> Text {
@@ -43,4 +43,22 @@ test "every account is either shown or flagged, once" (rows: Rows, postings: Lis
 
   sections = shown.filter(item => item.depth == 0).map(item => report.lines[item.row].total)
   expect books.total(sections + report.flags.map(flag => flag.amount)) == report.grand_total
+}
+
+// Generated amounts seldom cancel under a heading, so this chooses the empty rows freely.
+test "a line stays just if it isn't empty, or holds one that isn't" (
+  rows: Rows,
+  postings: List<Posting>,
+  used: List<Id>,
+) {
+  tree = samples.tree(each(samples.variants(rows)), :mexican)
+  entries = samples.entries(postings, :mexican)
+  model = Model { accounts: tree.accounts, entries }
+  report = Report(tree, entries)
+  is_empty = List.filled_by(tree.accounts.size, row => not used.any(id => id == row))
+  expect without_empty(tree, report, is_empty) == items(tree, report).filter(item => {
+    used.any(
+      id => model.counts_toward(Numbering.mexican.number(id), tree.accounts[item.row].number)
+    )
+  })
 }

@@ -34,6 +34,13 @@ assert run(0, "report", "tree", "entries")[-1].split() == ["Grand", "total", "62
 assert total.split() == ["Grand", "total", "625,000.00", "25,000.00"]
 assert warning == "OUT OF BALANCE: debits exceed credits by 600,000.00"
 
+# Only two of all those accounts are used.
+write("few", "date,account,debit,credit", ["2026-12-31,1.49.249,3,", "2026-12-31,3.00.000,,3"])
+used = ["1", "1.49", "1.49.249", "3", "3.00", "3.00.000", "Grand"]
+assert [line.split()[0] for line in run(0, "report", "--hide-empty", "tree", "few")[1:]] == used
+lines = run(0, "trial", "--hide-empty", "tree", "few", "1/1/2027", "31/1/2027")
+assert [line.split()[0] for line in lines[2:]] == used
+
 # With every leaf moved under section 1 or 2, every line above the leaves differs.
 rows = [line.split(",") for line in tree]
 for row in rows[-len(leaves):]:
@@ -73,3 +80,7 @@ assert warning == "OUT OF BALANCE: debits exceed credits by 7.00"
 assert run(1, "compare", "tree", "entries")[-2].endswith(f"1 of {depth + 1}")
 lines = run(1, "trial", "tree", "entries", "2027-01-01", "2027-01-31")
 assert lines[2].split() == ["n0.", "7.00", "D", "0.00", "0.00", "7.00", "D", "debit"]
+
+# Every heading is empty, and stays for the sake of the deepest line.
+write("entries", "account,debit,credit", [f"n{depth}.,7,", f"n{depth - 1}.,-7,"])
+assert run(0, "report", "tree", "entries", "--hide-empty") == run(0, "report", "tree", "entries")
