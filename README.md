@@ -110,7 +110,8 @@ the grand total.
 
 ## What's proved
 These hold for any tree and entries. The proofs begin once the files have been read, and are about
-runs that finish: a sum that overflowed would stop the program.
+runs that finish: a sum that overflowed would stop the program. `--hide-empty` has its own part
+below, and the others say which rows are shown without it.
 
 **The report,** as far as the cells of its table (src/tree.stet, report.stet, subtotals.stet,
 outline.stet and layout.stet):
@@ -153,6 +154,16 @@ tested.
   or those in it don't. The output then ends with each exact difference. That it has no such line
   otherwise is only tested, as is the exit code.
 
+**Leaving out empty rows,** as far as the cells of both tables (src/outline.stet and layout.stet):
+- A line is left out exactly when `--hide-empty` is given, its amounts are all zero, and no line
+  directly under it stays. So a row with an amount that isn't zero is never left out.
+- Every flag and the grand total stay, and every row that stays has the same amounts as without it.
+- In the list of lines, those that stay keep their order and depth, and each still comes under its
+  own heading.
+
+Reading the option, and that it changes neither the lines around the table nor the exit code, are
+only tested.
+
 **Renumbering** (src/renumbering.stet) changes no line's debits, credits or Balance, and not the
 grand total, in whatever order the rows of the two files then come. The same accounts are flagged,
 with the same amounts. It changes no figure of a trial balance either.
@@ -182,10 +193,11 @@ Tested on generated input:
 - A day is read back from each of the three ways to write it.
 - The real Python agrees with `old_amount`.
 - What `report`, `trial`, `old` and `compare` print is read back by column, and compared with a slow
-  model (src/slow.tests), as are their exit codes. Only these tests and examples cover turning an
-  amount into text with its D or C, lining up and indenting the cells, names and notes, the order of
-  lines under one heading, and all of the text of `old` and `compare` but the line on the balance.
+  model (src/slow.tests), as are their exit codes. The first two are run with `--hide-empty` too.
+  Only these tests and examples cover turning an amount into text with its D or C, lining up and
+  indenting the cells, names and notes, the order of lines under one heading, and all of the text of
+  `old` and `compare` but the line on the balance.
 
 Tested by examples: the command `check`, the reason given for a flag, the commas in a figure, which
-dates are refused, the messages for bad input, a failure in the Python, and the limit on amounts
-that keeps sums from overflowing.
+dates are refused, the messages for bad input, a failure in the Python, the limit on amounts that
+keeps sums from overflowing, the columns' widths, and that other commands refuse `--hide-empty`.

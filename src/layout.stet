@@ -34,6 +34,27 @@ pub fn new_report(tree: Tree, report: Report, hide_empty: Bool) -> Text {
 fn report_items(tree: Tree, report: Report, hide_empty: Bool) -> List<Item> {
   proved require rollup.fits(tree.shape, report.lines)
 
+  // **Only the option leaves a line out,** and just if it's all zeros and heads no line that stays.
+  claim if not hide_empty { result == outline.items(tree, report) }
+  claim if hide_empty {
+    result == outline.items(tree, report).filter(item => {
+      total = report.lines[item.row].total
+      total.debits != 0
+        or total.credits != 0
+        or item.balance != 0
+        or outline.heads_any(report, item.row, result)
+    })
+  }
+
+  // **No amount goes missing from the page,** or is read under the wrong heading.
+  claim every row, line in report.lines {
+    if tree.shape.has_place(row) and (line.total.debits != 0 or line.total.credits != 0) {
+      result.any(item => item.row == row)
+    }
+  }
+
+  claim outline.is_under_headings(report, result)
+
   if not hide_empty { return outline.items(tree, report) }
   outline.without_empty(tree, report, report.lines.map(line => line.total == Turnover {}))
 }
@@ -158,9 +179,34 @@ pub fn trial_balance(tree: Tree, trial: Trial, period: Period, hide_empty: Bool)
   text
 }
 
+spec fn has_amount(figures: Figures) -> Bool {
+  figures.opening != 0
+    or figures.turnover.debits != 0
+    or figures.turnover.credits != 0
+    or figures.moved != 0
+    or figures.closing != 0
+}
+
 // The lines that a trial balance prints.
 fn trial_items(tree: Tree, trial: Trial, hide_empty: Bool) -> List<Item> {
   proved require trial.fits(tree)
+
+  // **They're the closing report's lines,** in the same order. Only the option leaves one out, and
+  // just if it's all zeros and heads no line that stays.
+  claim if not hide_empty { result == outline.items(tree, trial.closing) }
+  claim if hide_empty {
+    result == outline.items(tree, trial.closing).filter(
+      item => has_amount(trial.lines[item.row])
+        or outline.heads_any(trial.closing, item.row, result)
+    )
+  }
+
+  // **No amount goes missing from the page,** or is read under the wrong heading.
+  claim every row, line in trial.lines {
+    if tree.shape.has_place(row) and has_amount(line) { result.any(item => item.row == row) }
+  }
+
+  claim outline.is_under_headings(trial.closing, result)
 
   if not hide_empty { return outline.items(tree, trial.closing) }
   outline.without_empty(tree, trial.closing, trial.lines.map(line => line.is_empty()))

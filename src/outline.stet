@@ -130,22 +130,85 @@ pub fn items(tree: Tree, report: Report) -> List<Item> {
   found
 }
 
+// Whether a line that's printed counts directly toward this row.
+pub spec fn heads_any(report: Report, row: Size, printed: [Item]) -> Bool {
+  printed.any(item => report.lines.get(item.row)?.under == row)
+}
+
+// Whether a reader finds each line under the one that it counts toward.
+pub spec fn is_under_headings(report: Report, printed: [Item]) -> Bool {
+  every at, item in printed {
+    heading(printed[..at], item.depth) == report.lines.get(item.row)?.under
+  }
+}
+
 // Returns `items` without the rows that are empty. An empty heading stays if a line under it does,
 // or that line would read as part of the heading before.
 pub fn without_empty(tree: Tree, report: Report, is_empty: [Bool]) -> List<Item> {
   proved require rollup.fits(tree.shape, report.lines) and is_empty.size == report.lines.size
 
+  claim result == items(tree, report)
+    .filter(item => not is_empty[item.row] or heads_any(report, item.row, result))
+  claim is_under_headings(report, result)
+
   stays = with_headings(report.lines, is_empty)
-  items(tree, report).filter(item => stays[item.row])
+  all = items(tree, report)
+  proof headings_are_kept(report, all, stays)
+  kept = all.filter(item => stays[item.row])
+  prove every row in 0..stays.size {
+    if stays[row] and report.lines[row].under is not none { kept.any(item => item.row == row) }
+  }
+
+  prove every row in 0..stays.size {
+    heads_any(report, row, kept) == is_needed(report.lines, stays, row)
+  }
+
+  proof filter_same(
+    all,
+    item => stays[item.row],
+    item => not is_empty[item.row] or heads_any(report, item.row, kept),
+  )
+  kept
+}
+
+// Whether a row that stays is directly under this one.
+spec fn is_needed(lines: [Line], stays: [Bool], row: Size) -> Bool {
+  any child in 0..lines.size { stays.get(child) == true and lines[child].under == row }
 }
 
 // Marks each row that isn't empty, and every heading above it.
 fn with_headings(lines: [Line], is_empty: [Bool]) -> List<Bool> {
+  proved require is_empty.size == lines.size
+  proved require every line in lines {
+    if line.under is some(above) { above < lines.size }
+  }
+
+  claim result.size == lines.size
+  claim every row in 0..lines.size {
+    result[row] == (not is_empty[row] or is_needed(lines, result, row))
+  }
+
   var stays = List.filled(lines.size, false)
   for row in 0..lines.size {
+    invariant every each in 0..lines.size {
+      if stays[each] {
+        not is_empty[each] or is_needed(lines, stays, each)
+      } else {
+        (each >= row or is_empty[each]) and not is_needed(lines, stays, each)
+      }
+    }
+
     if is_empty[row] { continue }
     var next: Size? = row
     while next is some(at) and not stays[at] {
+      invariant every each in 0..lines.size {
+        if stays[each] or next == each {
+          not is_empty[each] or is_needed(lines, stays, each)
+        } else {
+          (each > row or is_empty[each]) and not is_needed(lines, stays, each)
+        }
+      }
+
       stays[at] = true
       next = lines[at].under
     }
@@ -190,4 +253,31 @@ proof fn shown_once(tree: Tree, report: Report, printed: [Item], row: Size) {
   claim printed.count(item => item.row == row) == Int(tree.shape.has_place(row))
 
   if report.lines[row].under is some(above) { shown_once(tree, report, printed, above) }
+}
+
+// Leaving out other rows doesn't change which one a reader takes for a line's heading.
+proof fn heading_is_kept(printed: [Item], depth: Int, stays: [Bool]) {
+  require if heading(printed, depth) is some(above) { stays.get(above) == true }
+
+  claim heading(printed.filter(item => stays.get(item.row) == true), depth)
+    == heading(printed, depth)
+
+  if printed.last() is some(last) and last.depth >= depth {
+    heading_is_kept(printed[..printed.size - 1], depth, stays)
+  }
+}
+
+proof fn headings_are_kept(report: Report, printed: [Item], stays: [Bool]) {
+  require is_under_headings(report, printed)
+  require every row, line in report.lines {
+    if stays.get(row) == true and line.under is some(above) { stays.get(above) == true }
+  }
+
+  claim is_under_headings(report, printed.filter(item => stays.get(item.row) == true))
+
+  if printed.last() is some(last) {
+    before = printed[..printed.size - 1]
+    headings_are_kept(report, before, stays)
+    if stays.get(last.row) == true { heading_is_kept(before, last.depth, stays) }
+  }
 }
