@@ -163,11 +163,6 @@ pub fn without_empty(tree: Tree, report: Report, is_empty: [Bool]) -> List<Item>
     heads_any(report, row, kept) == is_needed(report.lines, stays, row)
   }
 
-  proof filter_same(
-    all,
-    item => stays[item.row],
-    item => not is_empty[item.row] or heads_any(report, item.row, kept),
-  )
   kept
 }
 
