@@ -109,80 +109,92 @@ to a missing line or round a loop other than a pair. It's then listed with the r
 the grand total.
 
 ## What's proved
-These hold for any tree and entries. The proofs begin once the files have been read, and are about
-runs that finish: a sum that overflowed would stop the program. `--hide-empty` has its own part
-below, and the others say which rows are shown without it.
+These rules hold for any tree and entries, on runs that finish: a sum that overflowed would stop the
+program. The proofs cover the figures, and which row and column each goes in. These jobs around them
+are only tested:
+- reading the files and the arguments, and passing them from one step of a command to the next
+- writing an amount as text, with its digits, its sign and its D or C, in a table or a warning
+- printing the tables, with their indents, names and notes, and choosing the exit code
 
-**The report,** as far as the cells of its table (src/tree.stet, report.stet, subtotals.stet,
-outline.stet and layout.stet):
-- A tree is refused exactly when it contradicts itself. An account has a place exactly when it's a
-  section or its parent has one, and its `when_reversed`, if any, has one too. Both lines of a pair
-  have a place exactly when both of their parents have one.
+Except in the part on `--hide-empty`, "shown" means shown without that option.
+
+**The report** (src/tree.stet, report.stet, subtotals.stet, outline.stet and layout.stet):
+- A tree is refused exactly when it contradicts itself: it lists a number twice, gives a section a
+  parent, has a kind that doesn't fit the parent's side, or has a `when_reversed` on the account's
+  own side.
+- An account has a place exactly when it's a section or its parent has one, and its `when_reversed`,
+  if any, has one too. Both lines of a pair have a place exactly when both of their parents do.
 - Every account in the tree or the entries is either shown once or flagged once, and never both. A
   flag has its account's own debits and credits.
 - The grand total's debits and credits are those of all the entries, each counted once. They're also
   the sum of the sections and the flags.
 - Every subtotal is the account's own entries plus the lines directly under it. So an entry counts
   once in its own line and in each line above that, and in no other.
-- A line is under its parent, unless its balance has reversed and it has a `when_reversed`, and then
-  it's under that, or in a pair, under the other's parent. In the list of lines, that's the nearest
-  one above it with a smaller depth.
-- A line of a pair is never directly under the other, or under a heading of the wrong side for its
-  balance.
+- A line is under its parent, unless its balance has reversed and it has a `when_reversed`. Then
+  it's under the line named there, or in a pair, under the other's parent.
+- Each line comes after its heading, and any lines in between are within that heading too.
+- A line of a pair is never directly under the other, or directly under a heading whose declared
+  side is wrong for its balance. That heading may itself change sides, and take the line along.
 - A line's Balance is its subtotal on the side of the section that it ends up in.
 - The table has a row for each line, each flag and the grand total, with the figures under their
   titles.
 
-**The balance** (src/main.stet and layout.stet). `report`, `check` and `compare` have "out of
-balance" among their warnings exactly when all the entries' debits differ from all their credits.
-Their output then ends with the line that says which is greater, and by exactly how much. Turning
-the warnings into a message and an exit code, and that books that balance get no such line, are only
-tested.
-
-**The trial balance,** as far as the cells of its table (src/trial.stet, layout.stet and main.stet):
+**The trial balance** (src/trial.stet and layout.stet):
 - The opening and closing reports are the reports of the entries before FROM and up to TO. The table
   has the closing report's rows, in its order, with each figure under its title.
 - A line's Opening and Closing are its balances in those reports. Its Debits and Credits are the
-  period's entries on the accounts that it holds in the closing report, and its Moved is their
-  earlier balance less Opening. An account with no place has its own figures, and no Moved.
-- On every row, Opening, Debits, Credits and Moved add up to Closing.
+  period's entries on the accounts that it holds in the closing report. Its Moved is those accounts'
+  balance before the period, less Opening. An account with no place has its own figures, and no
+  Moved.
+- On every row, Opening plus Debits, less Credits, plus Moved is Closing, taking a C as negative.
 - Each row's Closing is its Opening in the next period, given the same tree and entries.
 - Every entry up to TO counts exactly once in the grand total, and the rest are counted as left out.
-- The lines that are found to have moved are exactly those whose heading differs, in the tree's
-  order. Printing them and the count is only tested.
-- "Out of balance" is among the warnings exactly when the entries before the period don't balance,
-  or those in it don't. The output then ends with each exact difference. That it has no such line
-  otherwise is only tested, as is the exit code.
+- A line is found to have moved exactly when its heading differs between the two reports, and such
+  lines are listed in the tree's order.
 
-**Leaving out empty rows,** as far as the cells of both tables (src/outline.stet and layout.stet):
+Printing the MOVED lines and the count of later entries is only tested.
+
+**Books that don't balance** (src/main.stet and layout.stet):
+- `report`, `check` and `compare` warn of it exactly when all the entries' debits differ from all
+  their credits.
+- `trial` warns of it exactly when the entries before the period don't balance, or those in it
+  don't.
+- The output then ends with an OUT OF BALANCE line for each difference, which says which side is
+  greater, and by exactly how much. That there's no such line otherwise is only tested.
+
+**Leaving out empty rows,** in both tables (src/outline.stet and layout.stet):
 - A line is left out exactly when `--hide-empty` is given, its amounts are all zero, and no line
   directly under it stays. So a row with an amount that isn't zero is never left out.
-- Every flag and the grand total stay, and every row that stays has the same amounts as without it.
-- In the list of lines, those that stay keep their order and depth, and each still comes under its
-  own heading.
+- Every flag and the grand total stay, and every row that stays has the same amounts as without the
+  option.
+- The lines that stay keep their order and level, and each still comes under its own heading.
 
-Reading the option, and that it changes neither the lines around the table nor the exit code, are
-only tested.
+That the option changes neither the lines around the table nor the exit code is only tested.
 
 **Renumbering** (src/renumbering.stet) changes no line's debits, credits or Balance, and not the
 grand total, in whatever order the rows of the two files then come. The same accounts are flagged,
-with the same amounts. It changes no figure of a trial balance either.
+with the same amounts. It changes no figure of a trial balance either. Both files have to be
+renumbered alike, and no two accounts may get the same number.
 
 **The old report.** Nothing is proved about the Python, or about handing it the books and matching
-its answers to the lines. These use `old_amount` in src/prefixes.stet, which says what we take it to
-compute.
-- In a derived tree every line has a place, and its Balance is the old amount, less any entries on
-  accounts that the chart doesn't list (src/derivation.stet).
+its answers to the lines. The proofs go by the *prefix rule,* which is what we take it to compute
+(`old_amount` in src/prefixes.stet): a line adds up the entries whose numbers start with its own, on
+the credit side if it starts with 2 or 3, and otherwise on the debit side.
+- In a derived tree every line has a place, and its Balance is the prefix rule's amount, less any
+  entries on accounts that the chart doesn't list (src/derivation.stet).
 - A comparison finds a line, once, exactly when it has no place or its Balance isn't the Python's
-  amount. Each cause has the right account, reason and amount, and none comes twice. If the line
-  differs and has a place, every account that joined or left it with a balance is named. A line
-  whose amount matches isn't listed, even if its accounts differ (src/differences.stet).
+  amount. So a line whose amount matches isn't listed, even if its accounts differ
+  (src/differences.stet).
+- Each cause of a difference has the right account, reason and amount, and none comes twice. If a
+  line that differs has a place, every account that joined or left it with a balance is named.
 - The causes add up to the difference. All that's ever UNEXPLAINED is how far the Python's amount is
-  from `old_amount`.
+  from the prefix rule's.
+
+What `old`, `check` and `compare` print from these is only tested.
 
 ## What's checked or only tested
 Checked as it runs: every sum, for overflow, and on each line that differs, the Python's amount
-against `old_amount`, with any gap printed as UNEXPLAINED. The Python runs in a sandbox.
+against the prefix rule's, with any gap printed as UNEXPLAINED. The Python runs in a sandbox.
 
 Tested on generated input:
 - Each row of a file becomes one entry or account, whatever the quoting, line endings and order of
@@ -191,7 +203,7 @@ Tested on generated input:
 - Other columns change nothing, whatever they're called.
 - An amount in another country's style is read as it was meant, or is refused.
 - A day is read back from each of the three ways to write it.
-- The real Python agrees with `old_amount`.
+- The real Python agrees with the prefix rule.
 - What `report`, `trial`, `old` and `compare` print is read back by column, and compared with a slow
   model (src/slow.tests), as are their exit codes. The first two are run with `--hide-empty` too.
   Only these tests and examples cover turning an amount into text with its D or C, lining up and
@@ -199,5 +211,6 @@ Tested on generated input:
   `old` and `compare` but the line on the balance.
 
 Tested by examples: the command `check`, the reason given for a flag, the commas in a figure, which
-dates are refused, the messages for bad input, a failure in the Python, the limit on amounts that
-keeps sums from overflowing, the columns' widths, and that other commands refuse `--hide-empty`.
+dates are refused, the messages for bad input, a bad answer from the Python, the limit on amounts
+that keeps sums from overflowing, the columns' widths, and that other commands refuse
+`--hide-empty`.
