@@ -56,3 +56,69 @@ user. The two questions at the top of NOTES.md are still open too, and the progr
    `05/01/0027` goes into Opening. The exit code is 0 for both.
 7. **`old` drops an entry that's under none of the chart's numbers,** with exit code 0, as the
    Python does. SPEC.md's "never silently omitted" holds only for the other commands.
+
+## 2027-01-09, of 32ae32b
+A second look at the same code, in the release build. Two small bugs, both in which files are
+accepted. No wrong amount was found. The first review's bug is still there, and shows too when the
+Python runs short of memory (`check` on 2 million entries, with STET_FOREIGN_MB=300).
+
+### What was tried
+- The wording that the first review didn't compare: each flag's reason, and each cause that
+  `compare` prints, with its account and amount. They agreed with a separate model on 3,000 random
+  books, with amounts from a cent to hundreds of trillions.
+- Every amount of up to five characters from `05.,-`, between commas and between semicolons; 2,200
+  real and impossible dates; and 9,000 damaged copies of the Mexican files. None caused a panic, and
+  each copy that was accepted had the grand total that Python's CSV reader gives.
+- Rows before the header, totals rows, two exports joined, and invisible characters in numbers.
+- The release copied to oddly named folders, with an empty environment, beside a false subtotals.py,
+  with closed streams, and 40 runs at once. An interrupted run left no Python behind, and one whose
+  Python was paused for 70 s finished correctly.
+- 500,000 unlisted accounts, and a loop of 200,000: under 5 s. A 2.3 GB file of 25 million entries:
+  under 10 s for `report` and `trial`, and 88 s for `check`, in up to 6.3 GB.
+
+### Bugs
+**1. A blank row above the header gets a good file refused.** Minor: nothing wrong is printed, but
+the message sends the user looking for a column that's there.
+- Input: entries with the three lines `,,` then `account,debit,credit` then `1,5,5`, as a
+  spreadsheet saves a sheet whose first row is empty. Run `report` with a tree of the one section 1.
+- Right answer: the report, with 5.00 a side and exit code 0. NOTES.md says "blank rows are
+  skipped". The same row is skipped below the header, and a wholly empty line is skipped above it.
+- What it did: `line 1: there's no column named account`, and exit code 2. The same happens with
+  `;;`, with a line of spaces, and in a chart.
+
+**2. Three decimal places are accepted if no digit comes before the mark.** Trivial: the amount is
+read as it was surely meant, so NOTES.md may be the thing to change.
+- Input: a debit of `.500`, or `,500` between semicolons.
+- Right answer: exit code 2, as for `0.500`. NOTES.md says that an amount with "exactly three
+  decimal places" is refused.
+- What it did: read it as 0.50.
+
+### For the owner to decide
+None of these is counted as a bug. The first five use examples/mexico/tree.csv.
+
+1. **`check` approves a tree without reading it.** A tree can serve as a chart, so its parents and
+   sides are ignored. Add `899,Por aclarar,line,600,debit,` to the tree. With the example entries,
+   `check` says "15 of 15" with exit code 0, where `compare` says "5 of 15". It still passes with a
+   parent that doesn't exist. Someone who edits a derived tree and checks it again is told that all
+   is well. `derive` likewise drops a tree's declarations without a word. Should they refuse a file
+   with a `parent` column?
+2. **`trial` on one month's export still gives the false report that it was asked for to prevent.**
+   With only January's payment of 50,000.00 from 102.10 to 600, every Opening is 0.00, the
+   investment account is a debt to the bank, and the exit code is 0. README.md doesn't say that the
+   entries have to go back to the start of the books, or hold opening balances. Should it, or should
+   `trial` say when no entry comes before FROM?
+3. **An entry on a heading has no row of its own.** With debits of 500.00 on 102 and 100.00 on
+   102.1, Bancos shows 600.00 over lines of 100.00 and 0.00, and nothing says why. A payment that's
+   posted to 102 by mistake also escapes its bank's `when_reversed`, and can make the assets
+   negative. The exit code is 0. Should such a heading get a note?
+4. **A spreadsheet can merge two accounts.** One that takes `102.10` for a number saves it as
+   `102.1`. With that change to the example entries, the overdraft of 40,750.00 vanishes from the
+   liabilities and comes off the assets, with no warning of it. Should a tree with two such numbers
+   get one?
+5. **A totals row at the foot of an export is counted as an entry,** if its label is in the
+   `account` column. `Total,100,100` doubles the grand total of books of 100.00. It's flagged NO
+   PLACE, with exit code 1, so this is the least of them.
+6. **Two stray quotes in the `account` column can make `check` take minutes.** As with the ditto
+   marks above, the rows between them become one cell, here an account's number. With 20,000 rows
+   between, `check` took 15 s, and with 50,000, 97 s, before it flagged that account. `compare` and
+   `old` slow down too. Should a number with a line break in it be refused?
