@@ -1289,3 +1289,55 @@ test "the help mentions --hide-empty" with scenarios {
     expect result.exit_code == 0 and result.stdout.contains("--hide-empty")
   })
 }
+
+const cash_and_sales = """
+  number,name,kind,parent,side,when_reversed
+  1,Caja,section,,debit,
+  4,Ventas,section,,credit,
+
+  """
+
+const stray_quote = "a stray quote may have joined rows, "
+  + "since a cell has a line break and a whole row's separators"
+
+test "the rows between two stray quotes aren't taken for one cell" with scenarios {
+  with_examples(() => {
+    rows = each("4,,100,\"\n1,70,,Otra\n4,,70,\"\n", "\"4,,100,\n1,70,,Otra\n4\",,70,\n")
+    entries = "account,debit,credit,memo\n1,100,,Venta\n{rows}"
+    expect run_with("report tree entries", cash_and_sales, entries)
+      == CommandResult { exit_code: 2, stderr: "totals: entries: line 3: {stray_quote}\n" }
+  })
+}
+
+test "ditto marks in a chart don't cost it an account" with scenarios {
+  with_examples(() => {
+    write_file("chart", "number;name\n1;Ativo\n1.1;Bancos\n1.2;\"\n1.3;\"\n2;Passivo\n")
+    expect run_command("derive chart")
+      == CommandResult { exit_code: 2, stderr: "totals: chart: line 4: {stray_quote}\n" }
+  })
+}
+
+test "a memo may have a line break and a few separators, or many on one line" with scenarios {
+  with_examples(() => {
+    entries = """
+      account,debit,credit,memo
+      1,100,,"Venta de enero,
+      facturas 7, 8 y 9"
+      4,,100,"Facturas 7, 8, 9, 10, 11"
+      1,70.50,,Otra
+      4,,70,Otra
+      4,,.500,Redondeo
+
+      """
+
+    expect run_with("report tree entries", cash_and_sales, entries) == CommandResult {
+      stdout: """
+        Number  Account      Debits  Credits  Balance
+        1       Caja         170.50     0.00   170.50  debit
+        4       Ventas         0.00   170.50   170.50  credit
+                Grand total  170.50   170.50
+
+        """,
+    }
+  })
+}
