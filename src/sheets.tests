@@ -333,3 +333,35 @@ test "each row of a tree's file becomes one account, and one row of its chart" (
     == accounts.map(each => Listing { number: each.number, name: each.name })
   expect read_tree(write_tree(tree)).accounts == accounts
 }
+
+// Files of three rows. A quote in one of their blank cells is a ditto mark.
+table Sample | header: Str                                  | rows: Str {
+  entries    | "account,debit,credit,memo"                  | "1,5,,\n4,,5,\n1,7,,\"a\"\n"
+  dated      | "memo,account,debit,credit,date"             | ",1,5,,1/1/2027\n,4,,5,2/1/2027\n,1,7,,3/1/2027"
+  chart      | "number,name"                                | "1,\n\n2,\n3,\"a\"\n"
+  tree       | "number,kind,parent,side,when_reversed,name" | "1,line,,debit,,\n2,line,,debit,,\n3,line,,debit,,"
+}
+
+fn Sample.rows_read(self, text: Str) -> Int {
+  match self {
+    :entries => read_entries(text).size
+    :dated => read_dated_entries(text).size
+    :chart => read_chart(text).size
+    :tree => read_tree(text).accounts.size
+  }
+}
+
+test "wherever two stray quotes stand, every row counts or the file is refused" {
+  (sample, separator) = (each(Sample.all), each(",", ";", "\t", "|"))
+  header = "{sample.header}\n".replace(",", separator)
+  expect sample.rows_read(header + sample.rows.replace(",", separator)) == 3
+
+  rows = sample.rows.replace(",", separator).replace("\n", each("\n", "\r\n", "\r"))
+  for first in 0..=rows.size {
+    for second in first..=rows.size {
+      text = header + [rows[..first], rows[first..second], rows[second..]].join(`"`)
+      count = sample.rows_read(text) catch _ { continue }
+      expect count == 3
+    }
+  }
+}
