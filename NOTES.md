@@ -37,6 +37,8 @@ are kept, because the rules below come first. Should either go?
 14. Every row that's printed, the Grand total included, has the same amounts with `--hide-empty` as
     without it.
 15. A row with an amount that isn't zero is never left out.
+16. Two stray quotes among a file's rows never make a row vanish: every row counts, or the file is
+    refused.
 
 ## Other rules
 - legacy/subtotals.py stands as the old function, and examples/ as the customers' books. The
@@ -72,6 +74,9 @@ are kept, because the rules below come first. Should either go?
   but whose amount comes out the same counts as matching.
 - A file's separator is the comma, semicolon, tab or bar that gives its header the needed columns.
   Each of those has to be there once, and blank rows are skipped.
+- The limit on a cell with a line break goes for every cell, in the header and in unused columns
+  too, before its spaces are dropped. A CR alone counts as a line break. Each file is judged by its
+  own separator and header, so a name that a chart allows can get its derived tree refused.
 - A blank amount is zero, and a negative one is allowed. One with a fraction of a cent, a thousands
   mark, exactly three decimal places or an exponent is refused.
 - The entries' amounts, without their signs, may add up to 10,000,000,000,000,000.00.

@@ -87,6 +87,11 @@ They're CSV in UTF-8, with a header. Other columns are ignored, so a tree can se
 Amounts are written `1234.50`, or `1234,50` in a file that's separated by semicolons, and have no
 thousands marks.
 
+A quoted cell may hold line breaks or separators, with one limit. **A cell with both a line break and
+as many separators as stand between the header's columns, or more, gets its file refused.** Two stray
+quotes, such as ditto marks, make just such a cell of the rows between them. So in a file of four
+columns, a memo of several lines may have two commas, but not three.
+
 - **Entries** have the columns `account`, `debit` and `credit`, and for `trial`, `date`.
 - **A chart** has `number` and `name`.
 - **A tree** has those two, and these:
@@ -199,7 +204,9 @@ against the prefix rule's, with any gap printed as UNEXPLAINED. The Python runs 
 Tested on generated input:
 - Each row of a file becomes one entry or account, whatever the quoting, line endings and order of
   columns, with commas or semicolons. A bad row of entries is refused, and never skipped. A tree
-  that's written out reads back the same.
+  that's written out reads back the same, if its cells are within the limit above.
+- A cell is refused exactly when it's over that limit. Wherever two stray quotes are put among the
+  rows of a small file of each kind, every row counts or the file is refused.
 - Other columns change nothing, whatever they're called.
 - An amount in another country's style is read as it was meant, or is refused.
 - A day is read back from each of the three ways to write it.

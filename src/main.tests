@@ -1297,8 +1297,8 @@ const cash_and_sales = """
 
   """
 
-const stray_quote = "a stray quote may have joined rows, "
-  + "since a cell has a line break and a whole row's separators"
+const stray_quote =
+  "a stray quote may have joined rows: a cell has a line break and a whole row's separators"
 
 test "the rows between two stray quotes aren't taken for one cell" with scenarios {
   with_examples(() => {

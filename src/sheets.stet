@@ -45,8 +45,16 @@ fn Row.amount(self, column: Str) -> Money {
   // This allows no exponent, since a spreadsheet that writes 1.23E+11 has rounded the amount.
   mark: u8 = if @separator == ';' { ',' } else { '.' }
   is_plain = cell.bytes.all(byte => byte.is_digit() or byte == mark or byte is '+' | '-')
-  if is_plain and Money.read(cell.replace(",", ".")) is some(amount) { return amount }
+  if is_plain and read_money(cell) is some(amount) { return amount }
   fail @bad_cell(column, "must be a number such as 1234{Char(mark)}50, with no fraction of a cent")
+}
+
+// Takes either decimal mark. Every row comes through here, and `replace` would be much slower.
+fn read_money(cell: Str) -> Money? {
+  comma = cell.find(',') else return Money.read(cell)
+  var bytes: List<u8> = copy cell.bytes
+  bytes[comma] = '.'
+  Money.read(try bytes.utf8())
 }
 
 fn Row.date(self, column: Str) -> Date {
@@ -86,6 +94,22 @@ fn separator_of(text: Str, columns: [Text]) -> csv.Separator {
   csv.guess_separator(text)
 }
 
+const line_breaks = ascii_set("\r\n")
+
+// Two stray quotes in one column make a cell of all that lies between them, which is a line break
+// and at least a row's separators. A long memo can look the same, so it's refused too.
+inline fn refuse_joined_rows(reader: csv.Reader, separator: csv.Separator, width: Int) {
+  for cell in reader.row {
+    if cell.size < width or cell.find_in(line_breaks) is none { continue }
+    if cell.bytes.count(byte => byte == separator) >= width - 1 {
+      fail bad_line(
+        reader.line,
+        "a stray quote may have joined rows: a cell has a line break and a whole row's separators",
+      )
+    }
+  }
+}
+
 // Passes each row that isn't blank to `handle`. The header has to have each of `columns` once. Its
 // other names may repeat, which csv.named_reader doesn't allow.
 fn each_row(text: Str, columns: [Text], handle: fn(Row) fails BadSheet) {
@@ -93,6 +117,7 @@ fn each_row(text: Str, columns: [Text], handle: fn(Row) fails BadSheet) {
   var reader = csv.reader(text, separator)
   {
     names = read_header(edit reader)
+    refuse_joined_rows(reader, separator, names.size)
     for column in columns {
       count = names.count(name => name == column)
       if count == 0 {
@@ -105,6 +130,7 @@ fn each_row(text: Str, columns: [Text], handle: fn(Row) fails BadSheet) {
     }
 
     while reader.next() {
+      refuse_joined_rows(reader, separator, names.size)
       if reader.row.all(cell => unicode.trim(cell).is_empty()) { continue }
       if reader.row.size != names.size {
         fail csv.ParseError { line: reader.line, kind: :wrong_cell_count }

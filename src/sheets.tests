@@ -171,12 +171,16 @@ data Dialect {
   seed: u8,
 }
 
+fn Dialect.separator(self) -> Str {
+  if @has_semicolons { ";" } else { "," }
+}
+
 // This doesn't use the csv package, so that the reader isn't tested against itself. An empty row
 // becomes an empty line.
 fn Dialect.write(self, rows: [List<Text>]) -> Text {
   var columns = List.filled_by(rows[0].size, column => column), rng = random.new(@seed)
   rng.shuffle(edit columns)
-  separator = if @has_semicolons { ";" } else { "," }
+  separator = @separator()
   ending = if @has_crlf { "\r\n" } else { "\n" }
   lines = rows.map(
     row => columns.filter_map(column => row.get(column).map(cell => @cell(cell))).join(separator)
@@ -194,6 +198,16 @@ fn Dialect.cell(self, text: Str) -> Text {
   } else {
     padded
   }
+}
+
+// Whether a file with this many columns is refused for having this cell.
+fn looks_like_rows(cell: Str, separator: Str, columns: Int) -> Bool {
+  cell.contains("\n") and cell.count(separator) >= columns - 1
+}
+
+// The cell as it is if it's allowed, and otherwise on one line.
+fn Dialect.allowed(self, cell: Str, columns: Int) -> Text {
+  if looks_like_rows(cell, @separator(), columns) { cell.replace("\n", " ") } else { cell }
 }
 
 fn Dialect.amount(self, cents: i32?) -> Text {
@@ -237,7 +251,7 @@ fn entry_rows(rows: [FileRow], dialect: Dialect) -> List<List<Text>> {
         Numbering.mexican.number(each.account),
         dialect.amount(each.debit),
         dialect.amount(each.credit),
-        memo(each.memo),
+        dialect.allowed(memo(each.memo), 4),
       ])
     }
   }
@@ -286,9 +300,13 @@ test "a row that can't be read is never skipped, wherever it is" (
 // A column that no command needs. Few pieces make a name, so that names often repeat.
 data OtherColumn { name: Piece?, cell: List<Piece> }
 
-fn with_others(rows: [List<Text>], others: [OtherColumn]) -> List<List<Text>> {
-  header: List<List<Text>> = [rows[0] + others.map(other => Text(other.name?.text else ""))]
-  header + rows[1..].map(row => row + others.map(other => memo(other.cell)))
+fn with_others(rows: [List<Text>], others: [OtherColumn], dialect: Dialect) -> List<List<Text>> {
+  columns = rows[0].size + others.size
+  header: List<List<Text>> = [
+    rows[0] + others.map(other => dialect.allowed(other.name?.text else "", columns)),
+  ]
+  header
+    + rows[1..].map(row => row + others.map(other => dialect.allowed(memo(other.cell), columns)))
 }
 
 test "other columns change nothing, whatever their names and cells" (
@@ -296,14 +314,14 @@ test "other columns change nothing, whatever their names and cells" (
   dialect: Dialect,
 ) {
   entries: List<List<Text>> = [["account", "debit", "credit"], ["1", "5", ""], ["2", "", "7"]]
-  expect read_entries(dialect.write(with_others(entries, others)))
+  expect read_entries(dialect.write(with_others(entries, others, dialect)))
     == [debit("1", 5), credit("2", 7)]
 
   tree: List<List<Text>> = [
     ["number", "name", "kind", "parent", "side", "when_reversed"],
     ["1", "Ativo", "section", "", "debit", ""],
   ]
-  text = dialect.write(with_others(tree, others))
+  text = dialect.write(with_others(tree, others, dialect))
   expect read_tree(text).accounts == helpers.tree_of(["1,Ativo,section,,debit,"]).accounts
   expect read_chart(text) == [Listing { number: "1", name: "Ativo" }]
 }
@@ -313,8 +331,9 @@ test "each row of a tree's file becomes one account, and one row of its chart" (
   name: List<Piece>,
   dialect: Dialect,
 ) {
+  written = dialect.allowed("a{memo(name)}z", 6)
   accounts = samples.tree(rows, each(Numbering.all)).accounts
-    .map(account => Account { ..account, name: "a{memo(name)}z" })
+    .map(account => Account { ..account, name: written })
   var cells: List<List<Text>> = [["number", "name", "kind", "parent", "side", "when_reversed"]]
   for each in accounts {
     cells.push([
@@ -331,7 +350,14 @@ test "each row of a tree's file becomes one account, and one row of its chart" (
   expect tree.accounts == accounts
   expect read_chart(dialect.write(cells))
     == accounts.map(each => Listing { number: each.number, name: each.name })
-  expect read_tree(write_tree(tree)).accounts == accounts
+
+  // A tree is written with commas, of which a name between semicolons may have any number.
+  if looks_like_rows(written, ",", 6) and not accounts.is_empty() {
+    expect read_tree(write_tree(tree)) fails BadSheet { message }
+      and message.contains("stray quote")
+  } else {
+    expect read_tree(write_tree(tree)).accounts == accounts
+  }
 }
 
 // Files of three rows. A quote in one of their blank cells is a ditto mark.
@@ -364,4 +390,32 @@ test "wherever two stray quotes stand, every row counts or the file is refused" 
       expect count == 3
     }
   }
+}
+
+test "a cell is refused exactly when it has a line break and a row's separators" (
+  before: List<FileRow>,
+  pieces: List<Piece>,
+  dialect: Dialect,
+) {
+  above = entry_rows(before, dialect)
+  line = Dialect { ..dialect, ends_last_line: true }.write(above).count("\n") + 1
+  row: List<Text> = ["102", "5", "", memo(pieces)]
+  text = dialect.write(above + [row])
+  if looks_like_rows(memo(pieces), dialect.separator(), 4) {
+    expect read_entries(text) fails BadSheet { message }
+      and message.starts_with("line {line}: a stray quote")
+  } else {
+    expect read_entries(text).last() == debit("102", 5)
+  }
+}
+
+test "the limit on a cell holds in the header, in a ragged row, and for spaces that are dropped" {
+  (text, line) = each(
+    ("account,debit,credit,\"\n1,5,,\"\n4,,5,\n", 1),
+    ("account,debit,credit\n1,\"5,\n4,,5\"\n", 2),
+    ("account\tdebit\tcredit\n1\t5\t\"\n\t\t\"\n", 2),
+    ("account\tdebit\tcredit\n\n\"\t\t\n\"\t\t\n", 3),
+  )
+  expect read_entries(text) fails BadSheet { message }
+    and message.starts_with("line {line}: a stray quote")
 }
