@@ -1341,3 +1341,15 @@ test "a memo may have a line break and a few separators, or many on one line" wi
     }
   })
 }
+
+const is_a_tree = "this is a tree, and check would ignore what it declares, so use compare"
+
+test "check doesn't approve a tree that compare finds differences in" with scenarios {
+  with_examples(() => {
+    tree = read_file("mexico/tree.csv") else panic("it's an example")
+    write_file("tree", tree + "899,Por aclarar,line,600,debit,\n")
+    expect run_command("compare tree mexico/entries.csv").stdout.ends_with(": 5 of 15\n")
+    expect run_command("check tree mexico/entries.csv")
+      == CommandResult { exit_code: 2, stderr: "totals: tree: {is_a_tree}\n" }
+  })
+}
