@@ -1353,3 +1353,38 @@ test "check doesn't approve a tree that compare finds differences in" with scena
       == CommandResult { exit_code: 2, stderr: "totals: tree: {is_a_tree}\n" }
   })
 }
+
+test "check refuses exactly the charts with all of a tree's columns, and old and derive none"
+    with scenarios {
+  declared: [(Str, Str); 4] = [
+    ("when_reversed", ""),
+    (" side ", "credit"),
+    (`"parent"`, ""),
+    ("kind", "section"),
+  ]
+  var header = "name,number,memo", row = "Caja,1,", missing = 0
+  for (column, cell) in declared {
+    if each(true, false) {
+      header = "{column},{header}"
+      row = "{cell},{row}"
+    } else {
+      missing += 1
+    }
+  }
+
+  file = "{header}\n{row}\n".replace(",", each(",", ";", "\t", "|"))
+  with_examples(() => {
+    write_file("chart", "number,name\n1,Caja\n")
+    write_file("wider", file)
+    write_file("entries", "account,debit,credit\n1,5,5\n")
+    expect run_command("check wider entries")
+      == if missing == 0 {
+        CommandResult { exit_code: 2, stderr: "totals: wider: {is_a_tree}\n" }
+      } else {
+        CommandResult { stdout: "Lines that match the old report: 1 of 1\n" }
+      }
+
+    expect run_command("old wider entries") == run_command("old chart entries")
+    expect run_command("derive wider") == run_command("derive chart")
+  })
+}
