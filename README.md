@@ -83,9 +83,12 @@ The columns are only as wide as what's left needs. Nothing else changes: no amou
 note, no line before or after the table, and not the exit code. The other commands refuse it.
 
 ## The files
-They're CSV in UTF-8, with a header. Other columns are ignored, so a tree can serve as a chart.
-Amounts are written `1234.50`, or `1234,50` in a file that's separated by semicolons, and have no
-thousands marks.
+They're CSV in UTF-8, with a header. Amounts are written `1234.50`, or `1234,50` in a file that's
+separated by semicolons, and have no thousands marks.
+
+Other columns are ignored, so a tree can serve as a chart for `old` and `derive`. But `check` refuses
+a chart with all six of a tree's columns, since it would test the derived tree and not that one. To
+test a tree that you've edited, use `compare`.
 
 A quoted cell may hold line breaks or separators, with one limit. **A cell with both a line break and
 as many separators as stand between the header's columns, or more, gets its file refused.** Two stray

@@ -62,7 +62,7 @@ fn run(command: Command) -> Outcome {
       Outcome { output: sheets.write_tree(tree) }
     }
     :check(chart_file, entries_file) => {
-      tree = prefixes.derive(load(chart_file, sheets.read_chart))
+      tree = prefixes.derive(load(chart_file, sheets.read_chart_to_check))
       compare(tree, load(entries_file, sheets.read_entries))
     }
     :compare(tree_file, entries_file) => {

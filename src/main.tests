@@ -169,7 +169,9 @@ test "an export that lost its last row is out of balance" with scenarios {
     whole = read_file("brazil/entries.csv") else panic("it's an example")
     write_file("entries", whole.trim_end().cut_last('\n').0)
     write_file("tree", run_command("derive brazil/chart.csv").stdout)
-    result = run_command(each("report tree entries", "compare tree entries", "check tree entries"))
+    result = run_command(
+      each("report tree entries", "compare tree entries", "check brazil/chart.csv entries")
+    )
     expect result.exit_code == 1 and result.stderr == out_of_balance
     expect result.stdout.ends_with("\nOUT OF BALANCE: debits exceed credits by 1,000.00\n")
   })

@@ -81,9 +81,9 @@ fn read_header(edit reader: csv.Reader) -> List<Text> {
   if reader.next() { reader.row.map(name => Text(unicode.trim(name))) } else { [] }
 }
 
-// This goes by the header, since a memo in a later row can be full of any separator. If none gives
-// the header its columns, the guess only chooses how the file is refused.
-fn separator_of(text: Str, columns: [Text]) -> csv.Separator {
+// Finds the separator that gives the header these columns. This goes by the header alone, since a
+// memo in a later row can be full of any separator.
+fn separator_for(text: Str, columns: [Text]) -> csv.Separator? {
   candidates: [csv.Separator; 4] = [',', ';', '\t', '|']
   for separator in candidates {
     var reader = csv.reader(text, separator)
@@ -91,7 +91,7 @@ fn separator_of(text: Str, columns: [Text]) -> csv.Separator {
     if columns.all(column => names.has(column)) { return separator }
   }
 
-  csv.guess_separator(text)
+  none
 }
 
 const line_breaks = ascii_set("\r\n")
@@ -113,7 +113,8 @@ inline fn refuse_joined_rows(reader: csv.Reader, separator: csv.Separator, width
 // Passes each row that isn't blank to `handle`. The header has to have each of `columns` once. Its
 // other names may repeat, which csv.named_reader doesn't allow.
 fn each_row(text: Str, columns: [Text], handle: fn(Row) fails BadSheet) {
-  separator = separator_of(text, columns)
+  // The guess only chooses how the file is refused.
+  separator = separator_for(text, columns) else csv.guess_separator(text)
   var reader = csv.reader(text, separator)
   {
     names = read_header(edit reader)
@@ -153,6 +154,17 @@ pub fn read_chart(text: Str) -> List<Listing> {
   })
 
   chart
+}
+
+// `check` tests the tree that it derives, so its approval would say nothing of a declared one.
+pub fn read_chart_to_check(text: Str) -> List<Listing> {
+  if separator_for(text, csv.column_names<Account>()) is not none {
+    fail BadSheet {
+      message: "this is a tree, and check would ignore what it declares, so use compare",
+    }
+  }
+
+  read_chart(text)
 }
 
 pub fn read_entries(text: Str) -> List<Entry> {
