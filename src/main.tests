@@ -1390,3 +1390,55 @@ test "check refuses exactly the charts with all of a tree's columns, and old and
     expect run_command("derive wider") == run_command("derive chart")
   })
 }
+
+test "trial says so when it's given only one month's entries" with scenarios {
+  with_examples(() => {
+    tree = """
+      number,name,kind,parent,side,when_reversed
+      100,Activo,section,,debit,
+      102,Bancos,line,100,debit,
+      102.10,Inversiones,line,102,debit,202
+      200,Pasivo,section,,credit,
+      202,Acreedores,line,200,credit,
+      600,Gastos,section,,debit,
+
+      """
+
+    entries = """
+      date,account,debit,credit
+      2027-01-01,600,50000.00,
+      2027-01-01,102.10,,50000.00
+      2027-02-01,600,10.00,
+      2027-02-01,202,,10.00
+
+      """
+
+    result = run_trial(tree, entries, "2027-01-01 2027-01-31")
+    expect result.exit_code == 0
+    expect result.stderr == ""
+    expect result.stdout == """
+      Trial balance from 2027-01-01 to 2027-01-31
+      Number  Account          Opening     Debits    Credits  Moved      Closing
+      100     Activo            0.00         0.00       0.00              0.00    debit
+      102       Bancos          0.00         0.00       0.00              0.00
+      200     Pasivo            0.00         0.00  50,000.00         50,000.00 C  credit
+      202       Acreedores      0.00         0.00  50,000.00         50,000.00 C
+      102.10      Inversiones   0.00         0.00  50,000.00         50,000.00 C  changed sides, from 102
+      600     Gastos            0.00    50,000.00       0.00         50,000.00 D  debit
+              Grand total       0.00    50,000.00  50,000.00              0.00
+      MOVED 102.10: from 102 to 202
+      No entries before the period, so every Opening is 0.00
+      Entries after the period, left out: 2
+
+      """
+  })
+}
+
+test "any earlier row is an entry before the period, even if it adds nothing" with scenarios {
+  with_examples(() => {
+    rows =
+      each("2026-12-31,100,,\n", "2026-12-31,100,5,\n2026-12-31,100,-5,\n", "1/1/0001,899,0,0\n")
+    result = run_trial(two_sections, dated_entries + rows, "2027-01-01 2027-01-31")
+    expect result.stdout.contains("Grand total") and not result.stdout.contains("No entries")
+  })
+}
