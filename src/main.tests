@@ -901,6 +901,10 @@ fn Stages.remarks(self, left_out: Int) -> List<Text> {
     if from != to { lines.push("MOVED {account.number}: from {from} to {to}") }
   }
 
+  if @opening.entries.is_empty() {
+    lines.push("No entries before the period so every Opening is 0.00")
+  }
+
   if left_out > 0 { lines.push("Entries after the period left out: {left_out}") }
   if @opening.imbalance() is some(line) { lines.push(line.replace(":", " before the period:")) }
   if @during.imbalance() is some(line) { lines.push(line.replace(":", " in the period:")) }
