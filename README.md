@@ -47,6 +47,11 @@ Its entries need a `date` column, and may come in any order. A date, there or in
 written `2027-01-05`, `05/01/2027` or `5/1/2027`. **With slashes, the day always comes first,** so
 all three are the 5th of January. The other commands ignore dates.
 
+**The entries must go back to the start of the books, or hold opening balances dated before FROM.**
+With only the period's own export, every Opening is 0.00, and a line may change sides when it
+shouldn't. `trial` says so below the table if no entry is dated before FROM, but it can't tell when
+only some are missing.
+
 The *opening report* is `report` on the entries before FROM, and the *closing report* is on those up
 to TO. The table has the closing report's rows, with these columns:
 
@@ -61,6 +66,7 @@ A balance ends in `D` if debits exceed credits and in `C` for the reverse, whate
 Lines like these follow the table, where they apply:
 
     MOVED 102.1: from 102 to 202
+    No entries before the period, so every Opening is 0.00
     Entries after the period, left out: 2
     OUT OF BALANCE before the period: debits exceed credits by 10.00
     OUT OF BALANCE in the period: credits exceed debits by 10.00
@@ -159,8 +165,10 @@ Except in the part on `--hide-empty`, "shown" means shown without that option.
 - Every entry up to TO counts exactly once in the grand total, and the rest are counted as left out.
 - A line is found to have moved exactly when its heading differs between the two reports, and such
   lines are listed in the tree's order.
+- It finds that no entry comes before the period exactly when none is dated before FROM, and every
+  Opening is then zero.
 
-Printing the MOVED lines and the count of later entries is only tested.
+Printing that, the MOVED lines and the count of later entries is only tested.
 
 **Books that don't balance** (src/main.stet and layout.stet):
 - `report`, `check` and `compare` warn of it exactly when all the entries' debits differ from all

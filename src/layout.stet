@@ -172,6 +172,10 @@ pub fn trial_balance(tree: Tree, trial: Trial, period: Period, hide_empty: Bool)
   var text = "Trial balance from {period.from} to {period.to}\n"
   for line in grid.lines() { text.add("{line.trim_end()}\n") }
   for row in trial.moved_rows() { text.add(move_line(tree, trial, row)) }
+  if not trial.has_earlier_entries {
+    text.add("No entries before the period, so every Opening is 0.00\n")
+  }
+
   if trial.left_out > 0 {
     text.add("Entries after the period, left out: {trial.left_out}\n")
   }

@@ -1239,6 +1239,7 @@ test "trial --hide-empty prints the titles and the grand total, if nothing else"
       Trial balance from 2027-01-01 to 2027-01-31
       Number  Account      Opening  Debits  Credits  Moved  Closing
               Grand total   0.00      0.00     0.00          0.00
+      No entries before the period, so every Opening is 0.00
       Entries after the period, left out: 2
 
       """

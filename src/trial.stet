@@ -22,6 +22,7 @@ pub data Trial {
   lines: List<Figures>,  // for each of the tree's rows
   flags: List<Figures>,  // for each of the closing report's flags
   grand_total: Figures,
+  has_earlier_entries: Bool,
   left_out: Size,  // how many entries come after the period
 }
 
@@ -106,6 +107,8 @@ pub fn Trial.new(tree: Tree, entries: [DatedEntry], period: Period) -> Trial {
 
   claim result.left_out == entries.count(each => time_of(each.date, period) is :after)
 
+  claim result.has_earlier_entries == entries.any(each => time_of(each.date, period) is :before)
+
   claim result.is_of(tree, entries, period)
 
   opening = Report(tree, entries_before(entries, period))
@@ -136,6 +139,7 @@ pub fn Trial.new(tree: Tree, entries: [DatedEntry], period: Period) -> Trial {
     lines,
     flags,
     grand_total: figures(opening.grand_total, opening.grand_total, closing.grand_total),
+    has_earlier_entries: entries.any(each => each.date < period.from),
     left_out: entries.count(each => each.date > period.to),
     opening,
     closing,
@@ -178,6 +182,35 @@ pub proof fn closing_opens_next(
       }
     } by {
       sums_carry_over(entries, period, following, flag.number)
+    }
+  }
+}
+
+// **With no entries before the period, every Opening is zero,** as the line under the table says.
+pub proof fn opens_at_zero(tree: Tree, entries: [DatedEntry], period: Period) {
+  claim if Trial(tree, entries, period) returns found and not found.has_earlier_entries {
+    found.grand_total.opening == 0
+      and (every row in found.flags { row.opening == 0 })
+      and every row in found.lines { row.opening == 0 }
+  }
+
+  if Trial(tree, entries, period) returns found and not found.has_earlier_entries {
+    prove entries_before(entries, period).is_empty()
+    prove every row, line in found.lines { line.opening == 0 } by {
+      subtotals.are_sums_of_entries(
+        tree,
+        entries_before(entries, period),
+        found.opening,
+        row,
+        :debit,
+      )
+      subtotals.are_sums_of_entries(
+        tree,
+        entries_before(entries, period),
+        found.opening,
+        row,
+        :credit,
+      )
     }
   }
 }
