@@ -1447,3 +1447,22 @@ test "any earlier row is an entry before the period, even if it adds nothing" wi
     expect result.stdout.contains("Grand total") and not result.stdout.contains("No entries")
   })
 }
+
+test "blank rows above the header don't get a file refused" with scenarios {
+  with_examples(() => {
+    write_file("chart", ";;\n  \nnumber;name;parent\n1;Ativo;\n1.1;Caixa;1\n3;Receitas;\n")
+    write_file("entries", ",,\n\n , ,\naccount,debit,credit\n1.1,5,\n,,\n3,,5\n")
+    expect run_command("check chart entries")
+      == CommandResult { stdout: "Lines that match the old report: 3 of 3\n" }
+  })
+}
+
+test "blank rows above the header count toward a message's line number" with scenarios {
+  with_examples(() => {
+    entries = ";;\n;;\naccount;debit;credit\n1;5,50;\n4;;cinco\n"
+    result = run_with("report tree entries", ",,,,,\n{cash_and_sales}", entries)
+    expect result.exit_code == 2 and result.stdout == ""
+    expect result.stderr.starts_with("totals: entries: credit: ")
+      and result.stderr.ends_with(", on line 5\n")
+  })
+}
