@@ -419,3 +419,57 @@ test "the limit on a cell holds in the header, in a ragged row, and for spaces t
   expect read_entries(text) fails BadSheet { message }
     and message.starts_with("line {line}: a stray quote")
 }
+
+// A row of blank cells, which needn't be as wide as the header. With none, it's an empty line.
+data BlankRow { at: u8, cells: List<Padding>, is_quoted: Bool }
+
+// Returns a file's lines with blank rows put among them, above the first too.
+fn with_blank_rows(lines: [Text], blanks: [BlankRow], separator: Str) -> List<Text> {
+  var found = lines.map(line => line.replace(",", separator))
+  for blank in blanks {
+    quote = if blank.is_quoted { `"` } else { "" }
+    cells = blank.cells.map(cell => "{quote}{cell.text}{quote}")
+    found.insert(Int(blank.at) % (found.size + 1), cells.join(separator))
+  }
+
+  found
+}
+
+// All that's read from a file, as text.
+fn Sample.read(self, text: Str) -> Text {
+  match self {
+    :entries => "{read_entries(text)}"
+    :dated => "{read_dated_entries(text)}"
+    :chart => "{read_chart_to_check(text)}"
+    :tree => write_tree(read_tree(text))
+  }
+}
+
+test "blank rows change nothing that's read, wherever they stand" (blanks: List<BlankRow>) {
+  (sample, separator) = (each(Sample.all), each(",", ";", "\t", "|"))
+  plain = "{sample.header}\n{sample.rows}"
+  lines = with_blank_rows(plain.lines().map(line => Text(line)), blanks, separator)
+  expect sample.read(each("", "\u{feff}") + lines.join(each("\n", "\r\n"))) == sample.read(plain)
+}
+
+test "blank rows change only the line number in a refusal" (blanks: List<BlankRow>) {
+  separator = each(",", ";", "\t", "|")
+  (header, row, problem) = each(
+    ("account,debit,credit", "1,x,", "debit: must be a number"),
+    ("account,debit,credit", "1,x", "a different number of cells"),
+    ("account,debit,credit", "\"1,x,\n\",,", "a stray quote"),
+    ("account,debit,x", "1,5,", "there's no column named credit"),
+    ("account,debit,credit,x,debit", "1,5,,,", "more than one column is named debit"),
+  )
+  lines = with_blank_rows([header, row], blanks, separator)
+  line = 1 + (lines.find_where(text => text.contains("x")) else panic("it marks the bad row"))
+  expect read_entries(lines.join("\n")) fails BadSheet { message }
+    and message.contains(problem)
+    and (message.starts_with("line {line}:") or message.ends_with("line {line}"))
+}
+
+test "blank rows don't hide a tree from check" (blanks: List<BlankRow>) {
+  lines = with_blank_rows([Sample.tree.header], blanks, each(",", ";", "\t", "|"))
+  expect read_chart_to_check(lines.join("\n")) fails BadSheet { message }
+    and message.ends_with("use compare")
+}
