@@ -39,6 +39,7 @@ are kept, because the rules below come first. Should either go?
 15. A row with an amount that isn't zero is never left out.
 16. Two stray quotes among a file's rows never make a row vanish: every row counts, or the file is
     refused.
+17. Blank rows change no amount, wherever they stand.
 
 ## Other rules
 - legacy/subtotals.py stands as the old function, and examples/ as the customers' books. The
@@ -73,7 +74,9 @@ are kept, because the rules below come first. Should either go?
 - A comparison lists a line if its amount differs or it has no place. A line whose accounts differ
   but whose amount comes out the same counts as matching.
 - A file's separator is the comma, semicolon, tab or bar that gives its header the needed columns.
-  Each of those has to be there once, and blank rows are skipped.
+  Each of those has to be there once.
+- A row is blank if it has only spaces and its own file's separators. So `;;` gets a file with commas
+  refused, above the header as below it. Messages count blank rows in their line numbers.
 - The limit on a cell with a line break goes for every cell, in the header and in unused columns
   too, before its spaces are dropped. A CR alone counts as a line break. Each file is judged by its
   own separator and header, so a name that a chart allows can get its derived tree refused.

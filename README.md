@@ -89,8 +89,8 @@ The columns are only as wide as what's left needs. Nothing else changes: no amou
 note, no line before or after the table, and not the exit code. The other commands refuse it.
 
 ## The files
-They're CSV in UTF-8, with a header. Amounts are written `1234.50`, or `1234,50` in a file that's
-separated by semicolons, and have no thousands marks.
+They're CSV in UTF-8, with a header. Blank rows are skipped, above it too. Amounts are written
+`1234.50`, or `1234,50` in a file that's separated by semicolons, and have no thousands marks.
 
 Other columns are ignored, so a tree can serve as a chart for `old` and `derive`. But `check` refuses
 a chart with all six of a tree's columns, since it would test the derived tree and not that one. To
@@ -218,7 +218,8 @@ Tested on generated input:
   that's written out reads back the same, if its cells are within the limit above.
 - A cell is refused exactly when it's over that limit. Wherever two stray quotes are put among the
   rows of a small file of each kind, every row counts or the file is refused.
-- Other columns change nothing, whatever they're called.
+- Other columns change nothing, whatever they're called. Nor do blank rows, wherever they stand,
+  but for the line number in a message.
 - An amount in another country's style is read as it was meant, or is refused.
 - A day is read back from each of the three ways to write it.
 - The real Python agrees with the prefix rule.

@@ -76,9 +76,16 @@ fn Row.entry(self, edit room: Money) -> Entry {
   Entry { account, amount }
 }
 
-// Reads a file's first row, and returns the names in it.
-fn read_header(edit reader: csv.Reader) -> List<Text> {
-  if reader.next() { reader.row.map(name => Text(unicode.trim(name))) } else { [] }
+inline fn is_blank(cells: [Text]) -> Bool { cells.all(cell => unicode.trim(cell).is_empty()) }
+
+// Returns the names in a file's first row that isn't blank.
+fn header_of(text: Str, separator: csv.Separator) -> List<Text> {
+  var reader = csv.reader(text, separator)
+  while reader.next() {
+    if not is_blank(reader.row) { return reader.row.map(name => Text(unicode.trim(name))) }
+  }
+
+  []
 }
 
 // Finds the separator that gives the header these columns. This goes by the header alone, since a
@@ -86,8 +93,7 @@ fn read_header(edit reader: csv.Reader) -> List<Text> {
 fn separator_for(text: Str, columns: [Text]) -> csv.Separator? {
   candidates: [csv.Separator; 4] = [',', ';', '\t', '|']
   for separator in candidates {
-    var reader = csv.reader(text, separator)
-    names = read_header(edit reader) catch _ { continue }
+    names = header_of(text, separator) catch _ { continue }
     if columns.all(column => names.has(column)) { return separator }
   }
 
@@ -110,29 +116,40 @@ inline fn refuse_joined_rows(reader: csv.Reader, separator: csv.Separator, width
   }
 }
 
+// Goes to the next row that isn't blank, and returns false if there's none.
+inline fn next_row(edit reader: csv.Reader, separator: csv.Separator, width: Int) -> Bool {
+  while reader.next() {
+    refuse_joined_rows(reader, separator, width)
+    if not is_blank(reader.row) { return true }
+  }
+
+  false
+}
+
 // Passes each row that isn't blank to `handle`. The header has to have each of `columns` once. Its
 // other names may repeat, which csv.named_reader doesn't allow.
 fn each_row(text: Str, columns: [Text], handle: fn(Row) fails BadSheet) {
-  // The guess only chooses how the file is refused.
-  separator = separator_for(text, columns) else csv.guess_separator(text)
+  // The last two only choose how the file is refused. A blank row can mislead the guess, which
+  // would then have us miss a column that's there.
+  separator = separator_for(text, columns)
+    else separator_for(text, columns.first_items(1))
+    else csv.guess_separator(text)
   var reader = csv.reader(text, separator)
   {
-    names = read_header(edit reader)
-    refuse_joined_rows(reader, separator, names.size)
+    names = header_of(text, separator)
+    header_line = if next_row(edit reader, separator, names.size) { reader.line } else { 1 }
     for column in columns {
       count = names.count(name => name == column)
       if count == 0 {
-        fail bad_line(reader.line, "there's no column named {column}")
+        fail bad_line(header_line, "there's no column named {column}")
       }
 
       if count > 1 {
-        fail bad_line(reader.line, "more than one column is named {column}")
+        fail bad_line(header_line, "more than one column is named {column}")
       }
     }
 
-    while reader.next() {
-      refuse_joined_rows(reader, separator, names.size)
-      if reader.row.all(cell => unicode.trim(cell).is_empty()) { continue }
+    while next_row(edit reader, separator, names.size) {
       if reader.row.size != names.size {
         fail csv.ParseError { line: reader.line, kind: :wrong_cell_count }
       }

@@ -473,3 +473,20 @@ test "blank rows don't hide a tree from check" (blanks: List<BlankRow>) {
   expect read_chart_to_check(lines.join("\n")) fails BadSheet { message }
     and message.ends_with("use compare")
 }
+
+test "a blank row doesn't get the wrong column called missing" {
+  expect read_entries("  \naccount|debit|memo\n1|5|\n") fails BadSheet {
+    message: "line 2: there's no column named credit",
+  }
+}
+
+test "a row of another file's separators isn't blank, above the header or below it" {
+  text = each(";;\naccount,debit,credit\n1,5,5\n", "account,debit,credit\n;;\n1,5,5\n")
+  expect read_entries(text) fails BadSheet { .. }
+}
+
+test "a file of blank rows has no header" {
+  expect read_entries(each(",,\n,,\n", " \n\n")) fails BadSheet {
+    message: "line 1: there's no column named account",
+  }
+}
