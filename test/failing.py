@@ -1,6 +1,7 @@
 #!/usr/bin/env python3
 """Stops the real Python during a run, which the simulated machine can't do."""
 import os
+import shutil
 import subprocess
 from pathlib import Path
 
@@ -8,6 +9,7 @@ COMMANDS = (["check", "chart"], ["compare", "tree"], ["old", "chart"])
 
 Path("chart").write_text("number,name\n1,A\n2,B\n")
 Path("tree").write_text("number,name,kind,parent,side,when_reversed\n1,A,section,,debit,\n2,B,section,,credit,\n")
+Path("few").write_text("account,debit,credit\n1,1,\n2,,1\n")
 Path("many").write_text("account,debit,credit\n" + "1,1,\n2,,1\n" * 1_000_000)
 
 
@@ -20,4 +22,30 @@ def expect_failure(how, program, entries, **variables):
         assert done.stderr.startswith("totals: the old function failed: ") and done.stderr.count("\n") == 1, problem
 
 
-expect_failure("in 300 MB", os.environ["PROGRAM"], "many", STET_FOREIGN_MB="300")
+built = os.environ["PROGRAM"]
+for megabytes in ("40", "80", "300"):
+    expect_failure(f"in {megabytes} MB", built, "many", STET_FOREIGN_MB=megabytes)
+
+# In a copy of the program, the old function is replaced by ones that stop in other ways.
+program = shutil.copy(built, ".")
+foreign = shutil.copytree(f"{built}.foreign", f"{program}.foreign", symlinks=True)
+[source] = Path(foreign).glob("*/project/subtotals.py")
+shutil.rmtree(source.parent / "__pycache__")
+for body in (
+    "raise ValueError('two\\nlines')",
+    "raise MemoryError",
+    "raise KeyboardInterrupt",
+    "return subtotals(chart, entries)",
+    "sys.exit(0)",
+    "os._exit(0)",
+    "os._exit(1)",
+    "os.abort()",
+    "os.kill(os.getpid(), signal.SIGKILL)",
+    "os.kill(os.getpid(), signal.SIGSEGV)",
+    "print('1.00', flush=True); traceback.print_stack(); os._exit(1)",
+    "return None",
+    "return {'1': 'one', '2': 'two'}",
+    "return {}",
+):
+    source.write_text(f"import os, signal, sys, traceback\ndef subtotals(chart, entries):\n    {body}\n")
+    expect_failure(body, program, "few")
