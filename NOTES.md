@@ -89,3 +89,5 @@ are kept, because the rules below come first. Should either go?
 - A line gets a MOVED line whenever its heading differs, even if it brought no balance along. If it
   left and came back within the period, it gets none.
 - With `--hide-empty`, a MOVED line may name a line or a heading that the table leaves out.
+- If the Python's process dies before the old function is called, a new one takes its place, and the
+  command goes on. What the Python itself prints is discarded.

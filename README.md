@@ -38,6 +38,12 @@ the last two examples, and the whole output is still printed. It's 2 for input t
 and 3 if the Python fails or output is lost. `old` flags nothing: like the Python, it leaves out an
 entry that falls under none of the chart's numbers, and doesn't ask whether the books balance.
 
+If the Python raises an error, runs out of memory or is killed while it works, `check`, `compare` and
+`old` print only "the old function failed" and a reason, and exit with 3. Stet's runtime decides two
+cases itself. If the Python can't start at all, the exit code is 2. If the runtime's own helper
+process is killed, it may be 101. Once the Python has been called, that, or any other crash of this
+program, prints no message, since the runtime's messages are off from then on (src/messages.stet).
+
 ## A trial balance
 `trial TREE ENTRIES FROM TO` closes a period, which includes both days:
 
@@ -229,7 +235,7 @@ Tested on generated input:
   indenting the cells, names and notes, the order of lines under one heading, and all of the text of
   `old` and `compare` but the line on the balance.
 
-Tested by examples: the command `check`, the reason given for a flag, the commas in a figure, which
-dates are refused, the messages for bad input, a bad answer from the Python, the limit on amounts
-that keeps sums from overflowing, the columns' widths, and that other commands refuse
-`--hide-empty`.
+Tested by examples: the command `check` and which charts it refuses, the reason given for a flag,
+the commas in a figure, which dates are refused, the messages for bad input, a bad answer from the
+Python and the ways that it can stop (test/failing.py), the limit on amounts that keeps sums from
+overflowing, the columns' widths, and that other commands refuse `--hide-empty`.

@@ -1,5 +1,6 @@
 // Calls the vendor's old function, in legacy/subtotals.py. legacy.py answers the port.
 import glue
+import tasks
 import ./books { Entry, Listing, Money, max_volume }
 
 pub port Legacy {
@@ -12,8 +13,15 @@ pub data LegacyFailed { reason: Text }
 pub fn amounts(chart: [Listing], entries: [Entry]) -> List<Money> {
   claim if succeeds { result.size == chart.size }
 
-  by_number = Legacy.subtotals(chart.map(listing => Text(listing.number)), entries) catch e {
-    fail LegacyFailed { reason: e.message }
+  // Only an ordinary exception makes the call fail. Any other end of the Python makes it panic.
+  numbers = chart.map(listing => Text(listing.number))
+  by_number = tasks.isolated(() => Legacy.subtotals(numbers, entries)) catch e {
+    reason: Text = match e {
+      glue.LibraryError(exception) => exception.message
+      tasks.StopReport(_) => "it stopped with no usable answer, perhaps for lack of memory"
+    }
+
+    fail LegacyFailed { reason }
   }
 
   var found = List<Money>()

@@ -1,12 +1,12 @@
 // The command line: reads the files, runs one command, and chooses the exit code.
 import cli
 import io
-import system
-import ./books { DatedEntry, Entry, Turnover }
+import ./books { DatedEntry, Entry, Listing, Money, Turnover }
 import ./dates { Period }
 import ./differences
 import ./layout
 import ./legacy
+import ./messages { Messages }
 import ./prefixes
 import ./report { Report }
 import ./sheets
@@ -51,7 +51,7 @@ fn read_period(from: Str, to: Str) -> Period {
 // What to print, and what in it needs someone's attention.
 data Outcome { output: Text, warnings: List<Text> = [] }
 
-fn run(command: Command) -> Outcome {
+fn run(command: Command, edit messages: Messages) -> Outcome {
   match command {
     :report(tree_file, entries_file, view) => {
       tree = load(tree_file, sheets.read_tree)
@@ -63,16 +63,16 @@ fn run(command: Command) -> Outcome {
     }
     :check(chart_file, entries_file) => {
       tree = prefixes.derive(load(chart_file, sheets.read_chart_to_check))
-      compare(tree, load(entries_file, sheets.read_entries))
+      compare(tree, load(entries_file, sheets.read_entries), edit messages)
     }
     :compare(tree_file, entries_file) => {
       tree = load(tree_file, sheets.read_tree)
-      compare(tree, load(entries_file, sheets.read_entries))
+      compare(tree, load(entries_file, sheets.read_entries), edit messages)
     }
     :old(chart_file, entries_file) => {
       chart = load(chart_file, sheets.read_chart)
       entries = load(entries_file, sheets.read_entries)
-      Outcome { output: layout.old_report(chart, legacy.amounts(chart, entries)) }
+      Outcome { output: layout.old_report(chart, old_amounts(chart, entries, edit messages)) }
     }
     :trial(tree_file, entries_file, from, to, view) => {
       period = read_period(from, to)
@@ -106,11 +106,19 @@ fn add_up(tree: Tree, entries: [Entry], view: View) -> Outcome {
   }.with_imbalance(report)
 }
 
-fn compare(tree: Tree, entries: [Entry]) -> Outcome {
+fn old_amounts(chart: [Listing], entries: [Entry], edit messages: Messages) -> List<Money> {
+  claim if succeeds { result.size == chart.size }
+
+  messages.silence_others()
+  legacy.amounts(chart, entries)
+}
+
+fn compare(tree: Tree, entries: [Entry], edit messages: Messages) -> Outcome {
   claim if succeeds { result.tells_of_balance(entries) }
 
   report = Report(tree, entries)
-  found = differences.find(tree, proof_only(entries), report, legacy.amounts(tree.chart(), entries))
+  before = old_amounts(tree.chart(), entries, edit messages)
+  found = differences.find(tree, proof_only(entries), report, before)
   var warnings = flag_warnings(report)
   if not found.is_empty() {
     warnings.push("{found.size.with_noun("line differs", "lines differ")} from the old report")
@@ -160,19 +168,24 @@ fn flag_warnings(report: Report) -> List<Text> {
   ["the report has no place for {report.flags.size.with_noun("account", "accounts")}"]
 }
 
-fn complain(exit_code: u8, message: Str) -> u8 {
-  io.report(exit_code, "totals: {system.unquoted_line(message)}")
-}
-
 fn main() -> u8 {
   options = cli.read<Options>("totals") catch e { return cli.report(e) }
-  outcome = run(options.command) catch e {
+  var messages = Messages()
+  outcome = run(options.command, edit messages) catch e {
     return match e {
-      BadInput(problem) => complain(2, problem.message)
-      legacy.LegacyFailed(problem) => complain(3, "the old function failed: {problem.reason}")
+      BadInput(problem) => messages.complain(2, problem.message)
+      legacy.LegacyFailed(problem) =>
+        messages.complain(3, "the old function failed: {problem.reason}")
     }
   }
 
-  io.write_stdout(outcome.output) catch e { return complain(3, "the output is incomplete: {e}") }
-  if outcome.warnings.is_empty() { 0 } else { complain(1, outcome.warnings.join(", and ")) }
+  io.write_stdout(outcome.output) catch e {
+    return messages.complain(3, "the output is incomplete: {e}")
+  }
+
+  if outcome.warnings.is_empty() {
+    0
+  } else {
+    messages.complain(1, outcome.warnings.join(", and "))
+  }
 }

@@ -49,3 +49,16 @@ for body in (
 ):
     source.write_text(f"import os, signal, sys, traceback\ndef subtotals(chart, entries):\n    {body}\n")
     expect_failure(body, program, "few")
+
+# What hides the stack trace mustn't hide the program's own messages, once the Python has answered.
+Path("uneven").write_text("account,debit,credit\n1,1,\n")
+with open("log", "w") as log:
+    assert subprocess.run([built, "check", "chart", "uneven"], stdout=log, stderr=log).returncode == 1
+assert Path("log").read_text().splitlines() == [
+    "Lines that match the old report: 2 of 2",
+    "OUT OF BALANCE: debits exceed credits by 1.00",
+    "totals: the books are out of balance",
+]
+with open("/dev/full", "w") as full:
+    done = subprocess.run([built, "old", "chart", "few"], stdout=full, stderr=subprocess.PIPE, text=True)
+assert done.returncode == 3 and done.stderr.startswith("totals: the output is incomplete: "), done
