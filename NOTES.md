@@ -1,12 +1,5 @@
 # Notes
 
-## Open questions
-`--hide-empty` was asked to leave out each row whose amounts are all zero. Two kinds of such rows
-are kept, because the rules below come first. Should either go?
-- **A NO PLACE row** (rule 3). Without it, nothing would say which account has no place, or why.
-- **A heading with a row under it that stays** (rule 4), such as fixed assets that are fully
-  depreciated. Without it, its lines would read as part of whichever heading came before.
-
 ## Rules that must always hold
 1. Every account that takes entries counts exactly once in the grand total.
 2. Renumbering accounts without changing the tree never changes an amount, even if the files are
@@ -81,7 +74,8 @@ are kept, because the rules below come first. Should either go?
   too, before its spaces are dropped. A CR alone counts as a line break. Each file is judged by its
   own separator and header, so a name that a chart allows can get its derived tree refused.
 - A blank amount is zero, and a negative one is allowed. One with a fraction of a cent, a thousands
-  mark, exactly three decimal places or an exponent is refused.
+  mark, exactly three decimal places or an exponent is refused. But `.500` is read as 0.50, since a
+  mark with no digit before it can't be a thousands mark. With a sign, as in `-.500`, it's refused.
 - The entries' amounts, without their signs, may add up to 10,000,000,000,000,000.00.
 - In a date with slashes, the day and the month each have one digit or two. With dashes they have
   two. The year always has four, and there's no year 0000. A time of day is refused.

@@ -1290,6 +1290,51 @@ test "trial --hide-empty keeps an empty flag, and the heading of a depreciated a
   })
 }
 
+test "trial --hide-empty keeps an empty section for the sake of the lines far below it"
+    with scenarios {
+  with_examples(() => {
+    tree = """
+      number,name,kind,parent,side,when_reversed
+      100,Activo,section,,debit,
+      105,Clientes,line,100,debit,
+      150,Activo fijo,line,100,debit,
+      154,Equipo,line,150,debit,
+      171,Depreciacion,offset,150,credit,
+      180,Anticipos,line,999,debit,
+      200,Pasivo,section,,credit,
+      300,Capital,section,,credit,
+      600,Gastos,section,,debit,
+
+      """
+
+    entries = """
+      date,account,debit,credit
+      2022-01-10,154,800.00,
+      2022-01-10,300,,800.00
+      2026-12-31,600,800.00,
+      2026-12-31,171,,800.00
+
+      """
+
+    result = run_trial(tree, entries, "2027-01-01 2027-01-31 --hide-empty")
+    expect result.exit_code == 1
+    expect result.stderr == "totals: the report has no place for 1 account\n"
+    expect result.stdout == """
+      Trial balance from 2027-01-01 to 2027-01-31
+      Number  Account            Opening  Debits  Credits  Moved   Closing
+      100     Activo              0.00      0.00     0.00           0.00    debit
+      150       Activo fijo       0.00      0.00     0.00           0.00
+      154         Equipo        800.00 D    0.00     0.00         800.00 D
+      171         Depreciacion  800.00 C    0.00     0.00         800.00 C  offset
+      300     Capital           800.00 C    0.00     0.00         800.00 C  credit
+      600     Gastos            800.00 D    0.00     0.00         800.00 D  debit
+      180     Anticipos           0.00      0.00     0.00           0.00    NO PLACE: its parent, 999, isn't in the tree
+              Grand total         0.00      0.00     0.00           0.00
+
+      """
+  })
+}
+
 test "the help mentions --hide-empty" with scenarios {
   with_examples(() => {
     result = run_command(each("--help", "report --help", "trial --help"))

@@ -35,6 +35,11 @@ test "an amount that could have a thousands mark is refused" {
   expect read_entries(text) fails BadSheet { message } and message.ends_with("line 2")
 }
 
+test "a mark with no digit before it isn't a thousands mark" {
+  text = each("account,debit,credit\n1,.500,\n", "account;debit;credit\n1;,500;\n")
+  expect read_entries(text) == [debit("1", 0.50)]
+}
+
 test "a row with a cell too many is refused, since a comma may have split its amount" {
   expect refusal_of_entries("1,1,500.00,")
     == "a row has a different number of cells than the header, on line 2"
