@@ -68,8 +68,8 @@
   but whose amount comes out the same counts as matching.
 - A file's separator is the comma, semicolon, tab or bar that gives its header the needed columns.
   Each of those has to be there once.
-- A row is blank if it has only spaces and its own file's separators. So `;;` gets a file with commas
-  refused, above the header as below it. Messages count blank rows in their line numbers.
+- A row is blank if it has only spaces and its own file's separators. So `;;` gets a file with
+  commas refused, above the header as below it. Messages count blank rows in their line numbers.
 - The limit on a cell with a line break goes for every cell, in the header and in unused columns
   too, before its spaces are dropped. A CR alone counts as a line break. Each file is judged by its
   own separator and header, so a name that a chart allows can get its derived tree refused.

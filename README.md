@@ -38,9 +38,9 @@ the last two examples, and the whole output is still printed. It's 2 for input t
 and 3 if the Python fails or output is lost. `old` flags nothing: like the Python, it leaves out an
 entry that falls under none of the chart's numbers, and doesn't ask whether the books balance.
 
-If the Python raises an error, runs out of memory or is killed while it works, `check`, `compare` and
-`old` print only "the old function failed" and a reason, and exit with 3. Stet's runtime decides two
-cases itself. If the Python can't start at all, the exit code is 2. If the runtime's own helper
+If the Python raises an error, runs out of memory or is killed while it works, `check`, `compare`
+and `old` print only "the old function failed" and a reason, and exit with 3. Stet's runtime decides
+two cases itself. If the Python can't start at all, the exit code is 2. If the runtime's own helper
 process is killed, it may be 101. Once the Python has been called, that, or any other crash of this
 program, prints no message, since the runtime's messages are off from then on (src/messages.stet).
 
@@ -98,14 +98,14 @@ note, no line before or after the table, and not the exit code. The other comman
 They're CSV in UTF-8, with a header. Blank rows are skipped, above it too. Amounts are written
 `1234.50`, or `1234,50` in a file that's separated by semicolons, and have no thousands marks.
 
-Other columns are ignored, so a tree can serve as a chart for `old` and `derive`. But `check` refuses
-a chart with all six of a tree's columns, since it would test the derived tree and not that one. To
-test a tree that you've edited, use `compare`.
+Other columns are ignored, so a tree can serve as a chart for `old` and `derive`. But `check`
+refuses a chart with all six of a tree's columns, since it would test the derived tree and not that
+one. To test a tree that you've edited, use `compare`.
 
-A quoted cell may hold line breaks or separators, with one limit. **A cell with both a line break and
-as many separators as stand between the header's columns, or more, gets its file refused.** Two stray
-quotes, such as ditto marks, make just such a cell of the rows between them. So in a file of four
-columns, a memo of several lines may have two commas, but not three.
+A quoted cell may hold line breaks or separators, with one limit. **A cell with both a line break
+and as many separators as stand between the header's columns, or more, gets its file refused.** Two
+stray quotes, such as ditto marks, make just such a cell of the rows between them. So in a file of
+four columns, a memo of several lines may have two commas, but not three.
 
 - **Entries** have the columns `account`, `debit` and `credit`, and for `trial`, `date`.
 - **A chart** has `number` and `name`.
