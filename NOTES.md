@@ -30,8 +30,10 @@
 14. Every row that's printed, the Grand total included, has the same amounts with `--hide-empty` as
     without it.
 15. A row with an amount that isn't zero is never left out.
-16. Two stray quotes among a file's rows never make a row vanish: every row counts, or the file is
-    refused.
+16. Two stray quotes among rows that are as wide as the header never make a row vanish: every row
+    counts, or the file is refused. They can be missed in a shorter row. Under
+    `account,debit,credit,memo,ref`, the rows `4,,100,"` and `1,70,,",b` are read as one entry with
+    a two-line memo.
 17. Blank rows change no amount, wherever they stand.
 
 ## Other rules
