@@ -7,13 +7,25 @@ import ./samples { DatedPosting, Day, Numbering, Posting, Rows }
 import ./slow { Model }
 import ./tree { Account }
 
+with scenarios
+
 const examples: [(Str, [u8])] = embed "../examples/"
 
+// Runs a scene on a machine that has the folders of examples/.
 fn with_examples(scene: fn()) {
   scenarios.run(main, autostart: false, files: examples, scene)
 }
 
-test "old prints the Python function's subtotals" with scenarios {
+// Runs one command on a machine of its own. The command can name the file of accounts as `tree` or
+// as `chart`, and the other as `entries`.
+fn run_on(command: Str, accounts: Str = "", entries: Str = "") -> CommandResult {
+  files: [(Str, [u8]); 3] = [("tree", accounts), ("chart", accounts), ("entries", entries)]
+  var result = CommandResult {}
+  scenarios.run(main, autostart: false, files: files, () => { result = run_command(command) })
+  result
+}
+
+test "old prints the Python function's subtotals" {
   with_examples(() => {
     write_file("chart", "number,name\n1,Ativo\n1.2.01,Veículos\n2,Passivo\n")
     expect run_command("old chart brazil/entries.csv").stdout == """
@@ -26,7 +38,7 @@ test "old prints the Python function's subtotals" with scenarios {
   })
 }
 
-test "a file that can't be used is named, and nothing is printed" with scenarios {
+test "a file that can't be used is named, and nothing is printed" {
   with_examples(() => {
     expect run_command("old brazil/chart.csv nothing")
       == CommandResult { exit_code: 2, stderr: "totals: nothing: no such file or folder\n" }
@@ -37,7 +49,7 @@ test "a file that can't be used is named, and nothing is printed" with scenarios
   })
 }
 
-test "report shows offsets, a line that changed sides and an account with no place" with scenarios {
+test "report shows offsets, a line that changed sides and an account with no place" {
   with_examples(() => {
     result = run_command("report mexico/tree.csv mexico/entries.csv")
     expect result.exit_code == 1
@@ -65,7 +77,7 @@ test "report shows offsets, a line that changed sides and an account with no pla
   })
 }
 
-test "report succeeds once every account has a place" with scenarios {
+test "report succeeds once every account has a place" {
   with_examples(() => {
     tree = read_file("mexico/tree.csv") else panic("it's an example")
     write_file("tree", tree + "899,Por aclarar,line,600,debit,\n")
@@ -74,7 +86,7 @@ test "report succeeds once every account has a place" with scenarios {
   })
 }
 
-test "derive prints a tree that report accepts" with scenarios {
+test "derive prints a tree that report accepts" {
   with_examples(() => {
     tree = run_command("derive brazil/chart.csv").stdout
     expect tree.starts_with("number,name,kind,parent,side,when_reversed\n1,Ativo,section,,debit,\n")
@@ -85,14 +97,14 @@ test "derive prints a tree that report accepts" with scenarios {
   })
 }
 
-test "check finds that the Brazilian report matches" with scenarios {
+test "check finds that the Brazilian report matches" {
   with_examples(() => {
     expect run_command("check brazil/chart.csv brazil/entries.csv")
       == CommandResult { stdout: "Lines that match the old report: 19 of 19\n" }
   })
 }
 
-test "check flags an entry that the old function drops, though every line matches" with scenarios {
+test "check flags an entry that the old function drops, though every line matches" {
   with_examples(() => {
     write_file("entries", "account,debit,credit\n9.1,5,\n1.1.01,,5\n")
     expect run_command("check brazil/chart.csv entries") == CommandResult {
@@ -103,29 +115,26 @@ test "check flags an entry that the old function drops, though every line matche
   })
 }
 
-test "check traces an entry that the old function counts, though the chart lacks it"
-    with scenarios {
-  with_examples(() => {
-    write_file("chart", "number,name\n1,Ativo\n1.1,Circulante\n")
-    write_file("entries", "account,debit,credit\n1.1.3,5,\n1.1,2,\n")
-    result = run_command("check chart entries")
-    expect result.exit_code == 1
-    expect result.stdout == """
-      Number  Account, and why it differs   Old   New  Change
-      1       Ativo                        7.00  2.00
-                1.1.3 has no place                      -5.00
-      1.1     Circulante                   7.00  2.00
-                1.1.3 has no place                      -5.00
+test "check traces an entry that the old function counts, though the chart lacks it" {
+  chart = "number,name\n1,Ativo\n1.1,Circulante\n"
+  entries = "account,debit,credit\n1.1.3,5,\n1.1,2,\n"
+  result = run_on("check chart entries", chart, entries)
+  expect result.exit_code == 1
+  expect result.stdout == """
+    Number  Account, and why it differs   Old   New  Change
+    1       Ativo                        7.00  2.00
+              1.1.3 has no place                      -5.00
+    1.1     Circulante                   7.00  2.00
+              1.1.3 has no place                      -5.00
 
-      NO PLACE for 1.1.3: it isn't in the tree
-      Lines that match the old report: 0 of 2
-      OUT OF BALANCE: debits exceed credits by 7.00
+    NO PLACE for 1.1.3: it isn't in the tree
+    Lines that match the old report: 0 of 2
+    OUT OF BALANCE: debits exceed credits by 7.00
 
-      """
-  })
+    """
 }
 
-test "compare traces each difference in the Mexican report" with scenarios {
+test "compare traces each difference in the Mexican report" {
   with_examples(() => {
     result = run_command("compare mexico/tree.csv mexico/entries.csv")
     expect result.exit_code == 1 and result.stderr.ends_with("9 lines differ from the old report\n")
@@ -164,7 +173,7 @@ test "compare traces each difference in the Mexican report" with scenarios {
 
 const out_of_balance = "totals: the books are out of balance\n"
 
-test "an export that lost its last row is out of balance" with scenarios {
+test "an export that lost its last row is out of balance" {
   with_examples(() => {
     whole = read_file("brazil/entries.csv") else panic("it's an example")
     write_file("entries", whole.trim_end().cut_last('\n').0)
@@ -177,35 +186,32 @@ test "an export that lost its last row is out of balance" with scenarios {
   })
 }
 
-test "check warns of a single cent, and old doesn't warn" with scenarios {
-  with_examples(() => {
-    write_file("chart", "number;name\n1;Ativo\n1.1;Caixa\n2;Passivo\n2.1;Fornecedores\n")
-    write_file("entries", "account;debit;credit\n1.1;500,00;\n2.1;;500,01\n")
-    expect run_command("check chart entries") == CommandResult {
-      exit_code: 1,
-      stdout: """
-        Lines that match the old report: 4 of 4
-        OUT OF BALANCE: credits exceed debits by 0.01
+test "check warns of a single cent, and old doesn't warn" {
+  chart = "number;name\n1;Ativo\n1.1;Caixa\n2;Passivo\n2.1;Fornecedores\n"
+  entries = "account;debit;credit\n1.1;500,00;\n2.1;;500,01\n"
+  expect run_on("check chart entries", chart, entries) == CommandResult {
+    exit_code: 1,
+    stdout: """
+      Lines that match the old report: 4 of 4
+      OUT OF BALANCE: credits exceed debits by 0.01
 
-        """,
-      stderr: out_of_balance,
-    }
+      """,
+    stderr: out_of_balance,
+  }
 
-    expect run_command("old chart entries") == CommandResult {
-      stdout: """
-        Number  Account       Balance
-        1       Ativo          500.00
-        1.1     Caixa          500.00
-        2       Passivo        500.01
-        2.1     Fornecedores   500.01
+  expect run_on("old chart entries", chart, entries) == CommandResult {
+    stdout: """
+      Number  Account       Balance
+      1       Ativo          500.00
+      1.1     Caixa          500.00
+      2       Passivo        500.01
+      2.1     Fornecedores   500.01
 
-        """,
-    }
-  })
+      """,
+  }
 }
 
-test "an account with no place counts toward the imbalance, and each warning is given"
-    with scenarios {
+test "an account with no place counts toward the imbalance, and each warning is given" {
   with_examples(() => {
     whole = read_file("mexico/entries.csv") else panic("it's an example")
     write_file("entries", whole + ",,899,-7,\n")
@@ -229,157 +235,145 @@ const iva_tree = """
 
   """
 
-fn run_on(command: Str, tree: Str, entries: Str) -> CommandResult {
-  write_file("tree", tree)
-  write_file("entries", "account,debit,credit\n{entries}")
-  run_command("{command} tree entries")
+test "a pair with normal balances stays where it's declared" {
+  entries = "account,debit,credit\n102,100.00,\n113,60.00,\n213,,160.00\n"
+  result = run_on("report tree entries", iva_tree, entries)
+  expect result.exit_code == 0
+  expect result.stderr == ""
+  expect result.stdout == """
+    Number  Account                Debits  Credits  Balance
+    100     Activo                 160.00     0.00   160.00  debit
+    102       Bancos               100.00     0.00   100.00
+    110       Impuestos a favor     60.00     0.00    60.00
+    113         IVA a favor         60.00     0.00    60.00
+    200     Pasivo                   0.00   160.00   160.00  credit
+    210       Impuestos por pagar    0.00   160.00   160.00
+    213         IVA por pagar        0.00   160.00   160.00
+            Grand total            160.00   160.00
+
+    """
 }
 
-test "a pair with normal balances stays where it's declared" with scenarios {
-  with_examples(() => {
-    result = run_on("report", iva_tree, "102,100.00,\n113,60.00,\n213,,160.00\n")
-    expect result.exit_code == 0
-    expect result.stderr == ""
-    expect result.stdout == """
-      Number  Account                Debits  Credits  Balance
-      100     Activo                 160.00     0.00   160.00  debit
-      102       Bancos               100.00     0.00   100.00
-      110       Impuestos a favor     60.00     0.00    60.00
-      113         IVA a favor         60.00     0.00    60.00
-      200     Pasivo                   0.00   160.00   160.00  credit
-      210       Impuestos por pagar    0.00   160.00   160.00
-      213         IVA por pagar        0.00   160.00   160.00
-              Grand total            160.00   160.00
+test "a line of a pair that has reversed stands beside the other" {
+  entries = "account,debit,credit\n102,200.00,\n113,60.00,\n113,,100.00\n213,,160.00\n"
+  result = run_on("report tree entries", iva_tree, entries)
+  expect result.exit_code == 0
+  expect result.stderr == ""
+  expect result.stdout == """
+    Number  Account                Debits  Credits  Balance
+    100     Activo                 200.00     0.00   200.00  debit
+    102       Bancos               200.00     0.00   200.00
+    110       Impuestos a favor      0.00     0.00     0.00
+    200     Pasivo                  60.00   260.00   200.00  credit
+    210       Impuestos por pagar   60.00   260.00   200.00
+    113         IVA a favor         60.00   100.00    40.00  changed sides, from 110
+    213         IVA por pagar        0.00   160.00   160.00
+            Grand total            260.00   260.00
 
-      """
-  })
+    """
 }
 
-test "a line of a pair that has reversed stands beside the other" with scenarios {
-  with_examples(() => {
-    result = run_on("report", iva_tree, "102,200.00,\n113,60.00,\n113,,100.00\n213,,160.00\n")
-    expect result.exit_code == 0
-    expect result.stderr == ""
-    expect result.stdout == """
-      Number  Account                Debits  Credits  Balance
-      100     Activo                 200.00     0.00   200.00  debit
-      102       Bancos               200.00     0.00   200.00
-      110       Impuestos a favor      0.00     0.00     0.00
-      200     Pasivo                  60.00   260.00   200.00  credit
-      210       Impuestos por pagar   60.00   260.00   200.00
-      113         IVA a favor         60.00   100.00    40.00  changed sides, from 110
-      213         IVA por pagar        0.00   160.00   160.00
-              Grand total            260.00   260.00
+test "the lines of a pair trade places if both have reversed" {
+  entries = "account,debit,credit\n102,15.00,\n113,,40.00\n213,25.00,\n"
+  result = run_on("report tree entries", iva_tree, entries)
+  expect result.exit_code == 0
+  expect result.stderr == ""
+  expect result.stdout == """
+    Number  Account                Debits  Credits  Balance
+    100     Activo                  40.00     0.00    40.00  debit
+    102       Bancos                15.00     0.00    15.00
+    110       Impuestos a favor     25.00     0.00    25.00
+    213         IVA por pagar       25.00     0.00    25.00  changed sides, from 210
+    200     Pasivo                   0.00    40.00    40.00  credit
+    210       Impuestos por pagar    0.00    40.00    40.00
+    113         IVA a favor          0.00    40.00    40.00  changed sides, from 110
+            Grand total             40.00    40.00
 
-      """
-  })
+    """
 }
 
-test "the lines of a pair trade places if both have reversed" with scenarios {
-  with_examples(() => {
-    result = run_on("report", iva_tree, "102,15.00,\n113,,40.00\n213,25.00,\n")
-    expect result.exit_code == 0
-    expect result.stderr == ""
-    expect result.stdout == """
-      Number  Account                Debits  Credits  Balance
-      100     Activo                  40.00     0.00    40.00  debit
-      102       Bancos                15.00     0.00    15.00
-      110       Impuestos a favor     25.00     0.00    25.00
-      213         IVA por pagar       25.00     0.00    25.00  changed sides, from 210
-      200     Pasivo                   0.00    40.00    40.00  credit
-      210       Impuestos por pagar    0.00    40.00    40.00
-      113         IVA a favor          0.00    40.00    40.00  changed sides, from 110
-              Grand total             40.00    40.00
+test "a pair with a missing parent is flagged, and so is a loop with a section" {
+  tree = """
+    number,name,kind,parent,side,when_reversed
+    100,Activo,section,,debit,
+    102,Bancos,line,100,debit,
+    113,IVA a favor,line,100,debit,213
+    120,Deudores,line,100,debit,300
+    200,Pasivo,section,,credit,
+    213,IVA por pagar,line,210,credit,113
+    300,Capital,section,,credit,120
 
-      """
-  })
+    """
+
+  entries = "account,debit,credit\n102,100.00,\n113,60.00,\n213,,160.00\n"
+  result = run_on("report tree entries", tree, entries)
+  expect result.exit_code == 1
+  expect result.stderr == "totals: the report has no place for 4 accounts\n"
+  expect result.stdout == """
+    Number  Account        Debits  Credits  Balance
+    100     Activo         100.00     0.00   100.00  debit
+    102       Bancos       100.00     0.00   100.00
+    200     Pasivo           0.00     0.00     0.00  credit
+    113     IVA a favor     60.00     0.00           NO PLACE: its when_reversed, 213, has no place
+    120     Deudores         0.00     0.00           NO PLACE: its when_reversed, 300, has no place
+    213     IVA por pagar    0.00   160.00           NO PLACE: its parent, 210, isn't in the tree
+    300     Capital          0.00     0.00           NO PLACE: its when_reversed, 120, has no place
+            Grand total    160.00   160.00
+
+    """
 }
 
-test "a pair with a missing parent is flagged, and so is a loop with a section" with scenarios {
-  with_examples(() => {
-    tree = """
-      number,name,kind,parent,side,when_reversed
-      100,Activo,section,,debit,
-      102,Bancos,line,100,debit,
-      113,IVA a favor,line,100,debit,213
-      120,Deudores,line,100,debit,300
-      200,Pasivo,section,,credit,
-      213,IVA por pagar,line,210,credit,113
-      300,Capital,section,,credit,120
+test "an imbalance comes after the grand total, and a pair's zero balance stays" {
+  entries = "account,debit,credit\n102,2500.00,\n213,,1250.50\n"
+  result = run_on("report tree entries", iva_tree, entries)
+  expect result.exit_code == 1
+  expect result.stderr == out_of_balance
+  expect result.stdout == """
+    Number  Account                  Debits   Credits   Balance
+    100     Activo                 2,500.00      0.00  2,500.00  debit
+    102       Bancos               2,500.00      0.00  2,500.00
+    110       Impuestos a favor        0.00      0.00      0.00
+    113         IVA a favor            0.00      0.00      0.00
+    200     Pasivo                     0.00  1,250.50  1,250.50  credit
+    210       Impuestos por pagar      0.00  1,250.50  1,250.50
+    213         IVA por pagar          0.00  1,250.50  1,250.50
+            Grand total            2,500.00  1,250.50
+    OUT OF BALANCE: debits exceed credits by 1,249.50
 
-      """
-
-    result = run_on("report", tree, "102,100.00,\n113,60.00,\n213,,160.00\n")
-    expect result.exit_code == 1
-    expect result.stderr == "totals: the report has no place for 4 accounts\n"
-    expect result.stdout == """
-      Number  Account        Debits  Credits  Balance
-      100     Activo         100.00     0.00   100.00  debit
-      102       Bancos       100.00     0.00   100.00
-      200     Pasivo           0.00     0.00     0.00  credit
-      113     IVA a favor     60.00     0.00           NO PLACE: its when_reversed, 213, has no place
-      120     Deudores         0.00     0.00           NO PLACE: its when_reversed, 300, has no place
-      213     IVA por pagar    0.00   160.00           NO PLACE: its parent, 210, isn't in the tree
-      300     Capital          0.00     0.00           NO PLACE: its when_reversed, 120, has no place
-              Grand total    160.00   160.00
-
-      """
-  })
+    """
 }
 
-test "an imbalance comes after the grand total, and a pair's zero balance stays" with scenarios {
-  with_examples(() => {
-    result = run_on("report", iva_tree, "102,2500.00,\n213,,1250.50\n")
-    expect result.exit_code == 1
-    expect result.stderr == out_of_balance
-    expect result.stdout == """
-      Number  Account                  Debits   Credits   Balance
-      100     Activo                 2,500.00      0.00  2,500.00  debit
-      102       Bancos               2,500.00      0.00  2,500.00
-      110       Impuestos a favor        0.00      0.00      0.00
-      113         IVA a favor            0.00      0.00      0.00
-      200     Pasivo                     0.00  1,250.50  1,250.50  credit
-      210       Impuestos por pagar      0.00  1,250.50  1,250.50
-      213         IVA por pagar          0.00  1,250.50  1,250.50
-              Grand total            2,500.00  1,250.50
-      OUT OF BALANCE: debits exceed credits by 1,249.50
+test "compare traces a pair like any change of side" {
+  entries = "account,debit,credit\n102,15.00,\n113,,40.00\n213,25.00,\n899,7.00,\n"
+  result = run_on("compare tree entries", iva_tree, entries)
+  expect result.exit_code == 1
+  expect result.stderr
+    == "totals: the report has no place for 1 account, and 6 lines differ from the old report, "
+      + "and the books are out of balance\n"
+  expect result.stdout == """
+    Number  Account, and why it differs           Old    New  Change
+    100     Activo                               0.00  40.00
+              102 belongs here, by the tree                    15.00
+              213 came here by changing sides                  25.00
+    110     Impuestos a favor                    0.00  25.00
+              213 came here by changing sides                  25.00
+    113     IVA a favor                        -40.00  40.00
+              now shown on the credit side                     80.00
+    200     Pasivo                               0.00  40.00
+              113 came here by changing sides                  40.00
+    210     Impuestos por pagar                  0.00  40.00
+              113 came here by changing sides                  40.00
+    213     IVA por pagar                      -25.00  25.00
+              now shown on the debit side                      50.00
 
-      """
-  })
+    NO PLACE for 899: it isn't in the tree
+    Lines that match the old report: 1 of 7
+    OUT OF BALANCE: debits exceed credits by 7.00
+
+    """
 }
 
-test "compare traces a pair like any change of side" with scenarios {
-  with_examples(() => {
-    result = run_on("compare", iva_tree, "102,15.00,\n113,,40.00\n213,25.00,\n899,7.00,\n")
-    expect result.exit_code == 1
-    expect result.stderr
-      == "totals: the report has no place for 1 account, and 6 lines differ from the old report, "
-        + "and the books are out of balance\n"
-    expect result.stdout == """
-      Number  Account, and why it differs           Old    New  Change
-      100     Activo                               0.00  40.00
-                102 belongs here, by the tree                    15.00
-                213 came here by changing sides                  25.00
-      110     Impuestos a favor                    0.00  25.00
-                213 came here by changing sides                  25.00
-      113     IVA a favor                        -40.00  40.00
-                now shown on the credit side                     80.00
-      200     Pasivo                               0.00  40.00
-                113 came here by changing sides                  40.00
-      210     Impuestos por pagar                  0.00  40.00
-                113 came here by changing sides                  40.00
-      213     IVA por pagar                      -25.00  25.00
-                now shown on the debit side                      50.00
-
-      NO PLACE for 899: it isn't in the tree
-      Lines that match the old report: 1 of 7
-      OUT OF BALANCE: debits exceed credits by 7.00
-
-      """
-  })
-}
-
-test "the largest amounts can be reported and traced" with scenarios {
+test "the largest amounts can be reported and traced" {
   with_examples(() => {
     write_file("entries", "account,debit,credit\n102.10,,10000000000000000\n")
     result = run_command("report mexico/tree.csv entries")
@@ -390,7 +384,7 @@ test "the largest amounts can be reported and traced" with scenarios {
   })
 }
 
-test "a failure in the Python is reported, and isn't taken for a match" with scenarios {
+test "a failure in the Python is reported, and isn't taken for a match" {
   with_examples(() => {
     legacy.Legacy.subtotals.answer_next(Map())
     expect run_command("check brazil/chart.csv brazil/entries.csv") == CommandResult {
@@ -473,7 +467,7 @@ test "report prints each of the model's figures in its row and column" (
   rows: Rows,
   postings: List<Posting>,
   numbering: Numbering,
-) with scenarios {
+) {
   with_books(each(samples.variants(rows)), postings, numbering, model => {
     var expected = model.sections().flat_map(section => lines_from(model, section, 0))
     unplaced = model.numbers().filter(number => not model.has_place(number))
@@ -502,7 +496,7 @@ test "old prints each of the model's figures in its row" (
   rows: Rows,
   postings: List<Posting>,
   numbering: Numbering,
-) with scenarios {
+) {
   with_books(rows, postings, numbering, model => {
     result = run_command("old tree entries")
     expect result.exit_code == 0
@@ -540,7 +534,7 @@ test "compare prints each of the model's differences in its row and column" (
   rows: Rows,
   postings: List<Posting>,
   numbering: Numbering,
-) with scenarios {
+) {
   with_books(each(samples.variants(rows)), postings, numbering, model => {
     differing =
       model.accounts.filter(each => model.balance(each.number) != model.old_amount(each.number))
@@ -570,58 +564,50 @@ test "compare prints each of the model's differences in its row and column" (
   })
 }
 
-fn run_trial(tree: Str, entries: Str, period: Str) -> CommandResult {
-  write_file("tree", tree)
-  write_file("entries", entries)
-  run_command("trial tree entries {period}")
-}
+test "trial reads dates in any form and order, and leaves out later entries" {
+  tree = """
+    number;name;kind;parent;side;when_reversed
+    1;Ativo;section;;debit;
+    1.1;Caixa;line;1;debit;
+    1.2;Veículos;line;1;debit;
+    1.9;Depreciação;offset;1;credit;
+    2;Capital;section;;credit;
+    4;Despesas;section;;debit;
 
-test "trial reads dates in any form and order, and leaves out later entries" with scenarios {
-  with_examples(() => {
-    tree = """
-      number;name;kind;parent;side;when_reversed
-      1;Ativo;section;;debit;
-      1.1;Caixa;line;1;debit;
-      1.2;Veículos;line;1;debit;
-      1.9;Depreciação;offset;1;credit;
-      2;Capital;section;;credit;
-      4;Despesas;section;;debit;
+    """
 
-      """
+  entries = """
+    date;account;debit;credit
+    01/03/2028;4;7,00;
+    01/03/2028;9.9;;5,00
+    29/02/2028;4;100,00;
+    29/02/2028;1.9;;100,00
+    2/1/2028;1.1;500,00;
+    2/1/2028;1.2;6000,00;
+    2/1/2028;2;;6500,00
+    2028-01-31;4;100,00;
+    2028-01-31;1.9;;100,00
+    1/2/2028;4;40,50;
+    1/2/2028;1.1;;40,50
 
-    entries = """
-      date;account;debit;credit
-      01/03/2028;4;7,00;
-      01/03/2028;9.9;;5,00
-      29/02/2028;4;100,00;
-      29/02/2028;1.9;;100,00
-      2/1/2028;1.1;500,00;
-      2/1/2028;1.2;6000,00;
-      2/1/2028;2;;6500,00
-      2028-01-31;4;100,00;
-      2028-01-31;1.9;;100,00
-      1/2/2028;4;40,50;
-      1/2/2028;1.1;;40,50
+    """
 
-      """
+  result = run_on("trial tree entries 1/2/2028 29/02/2028", tree, entries)
+  expect result.exit_code == 0
+  expect result.stderr == ""
+  expect result.stdout == """
+    Trial balance from 2028-02-01 to 2028-02-29
+    Number  Account           Opening  Debits  Credits  Moved     Closing
+    1       Ativo          6,400.00 D    0.00   140.50         6,259.50 D  debit
+    1.1       Caixa          500.00 D    0.00    40.50           459.50 D
+    1.2       Veículos     6,000.00 D    0.00     0.00         6,000.00 D
+    1.9       Depreciação    100.00 C    0.00   100.00           200.00 C  offset
+    2       Capital        6,500.00 C    0.00     0.00         6,500.00 C  credit
+    4       Despesas         100.00 D  140.50     0.00           240.50 D  debit
+            Grand total        0.00    140.50   140.50             0.00
+    Entries after the period, left out: 2
 
-    result = run_trial(tree, entries, "1/2/2028 29/02/2028")
-    expect result.exit_code == 0
-    expect result.stderr == ""
-    expect result.stdout == """
-      Trial balance from 2028-02-01 to 2028-02-29
-      Number  Account           Opening  Debits  Credits  Moved     Closing
-      1       Ativo          6,400.00 D    0.00   140.50         6,259.50 D  debit
-      1.1       Caixa          500.00 D    0.00    40.50           459.50 D
-      1.2       Veículos     6,000.00 D    0.00     0.00         6,000.00 D
-      1.9       Depreciação    100.00 C    0.00   100.00           200.00 C  offset
-      2       Capital        6,500.00 C    0.00     0.00         6,500.00 C  credit
-      4       Despesas         100.00 D  140.50     0.00           240.50 D  debit
-              Grand total        0.00    140.50   140.50             0.00
-      Entries after the period, left out: 2
-
-      """
-  })
+    """
 }
 
 const banks_tree = """
@@ -649,141 +635,133 @@ const banks_entries = """
 
   """
 
-test "trial shows the balance that an overdrawn bank took along" with scenarios {
-  with_examples(() => {
-    result = run_trial(banks_tree, banks_entries, "2026-12-01 2026-12-31")
-    expect result.exit_code == 0
-    expect result.stderr == ""
-    expect result.stdout == """
-      Trial balance from 2026-12-01 to 2026-12-31
-      Number  Account            Opening    Debits   Credits       Moved      Closing
-      100     Activo         10,000.00 D      0.00      0.00  1,000.00 C   9,000.00 D  debit
-      102       Bancos       10,000.00 D      0.00      0.00  1,000.00 C   9,000.00 D
-      102.10      Inversión   9,000.00 D      0.00      0.00               9,000.00 D
-      200     Pasivo              0.00        0.00  1,400.00  1,000.00 D     400.00 C  credit
-      202       Acreedores        0.00        0.00  1,400.00  1,000.00 D     400.00 C
-      102.1       Cheques     1,000.00 D      0.00  1,400.00                 400.00 C  changed sides, from 102
-      300     Capital        10,000.00 C      0.00      0.00              10,000.00 C  credit
-      600     Gastos              0.00    1,400.00      0.00               1,400.00 D  debit
-              Grand total         0.00    1,400.00  1,400.00                   0.00
-      MOVED 102.1: from 102 to 202
-      Entries after the period, left out: 2
+test "trial shows the balance that an overdrawn bank took along" {
+  result = run_on("trial tree entries 2026-12-01 2026-12-31", banks_tree, banks_entries)
+  expect result.exit_code == 0
+  expect result.stderr == ""
+  expect result.stdout == """
+    Trial balance from 2026-12-01 to 2026-12-31
+    Number  Account            Opening    Debits   Credits       Moved      Closing
+    100     Activo         10,000.00 D      0.00      0.00  1,000.00 C   9,000.00 D  debit
+    102       Bancos       10,000.00 D      0.00      0.00  1,000.00 C   9,000.00 D
+    102.10      Inversión   9,000.00 D      0.00      0.00               9,000.00 D
+    200     Pasivo              0.00        0.00  1,400.00  1,000.00 D     400.00 C  credit
+    202       Acreedores        0.00        0.00  1,400.00  1,000.00 D     400.00 C
+    102.1       Cheques     1,000.00 D      0.00  1,400.00                 400.00 C  changed sides, from 102
+    300     Capital        10,000.00 C      0.00      0.00              10,000.00 C  credit
+    600     Gastos              0.00    1,400.00      0.00               1,400.00 D  debit
+            Grand total         0.00    1,400.00  1,400.00                   0.00
+    MOVED 102.1: from 102 to 202
+    Entries after the period, left out: 2
 
-      """
-  })
+    """
 }
 
-test "trial opens the next month as it closed, and the bank goes back" with scenarios {
-  with_examples(() => {
-    result = run_trial(banks_tree, banks_entries, "2027-01-01 2027-01-31")
-    expect result.exit_code == 0
-    expect result.stderr == ""
-    expect result.stdout == """
-      Trial balance from 2027-01-01 to 2027-01-31
-      Number  Account            Opening    Debits   Credits     Moved      Closing
-      100     Activo          9,000.00 D  5,000.00  5,000.00  400.00 C   8,600.00 D  debit
-      102       Bancos        9,000.00 D  5,000.00  5,000.00  400.00 C   8,600.00 D
-      102.1       Cheques       400.00 C  5,000.00      0.00             4,600.00 D
-      102.10      Inversión   9,000.00 D      0.00  5,000.00             4,000.00 D
-      200     Pasivo            400.00 C      0.00      0.00  400.00 D       0.00    credit
-      202       Acreedores      400.00 C      0.00      0.00  400.00 D       0.00
-      300     Capital        10,000.00 C      0.00      0.00            10,000.00 C  credit
-      600     Gastos          1,400.00 D      0.00      0.00             1,400.00 D  debit
-              Grand total         0.00    5,000.00  5,000.00                 0.00
-      MOVED 102.1: from 202 to 102
+test "trial opens the next month as it closed, and the bank goes back" {
+  result = run_on("trial tree entries 2027-01-01 2027-01-31", banks_tree, banks_entries)
+  expect result.exit_code == 0
+  expect result.stderr == ""
+  expect result.stdout == """
+    Trial balance from 2027-01-01 to 2027-01-31
+    Number  Account            Opening    Debits   Credits     Moved      Closing
+    100     Activo          9,000.00 D  5,000.00  5,000.00  400.00 C   8,600.00 D  debit
+    102       Bancos        9,000.00 D  5,000.00  5,000.00  400.00 C   8,600.00 D
+    102.1       Cheques       400.00 C  5,000.00      0.00             4,600.00 D
+    102.10      Inversión   9,000.00 D      0.00  5,000.00             4,000.00 D
+    200     Pasivo            400.00 C      0.00      0.00  400.00 D       0.00    credit
+    202       Acreedores      400.00 C      0.00      0.00  400.00 D       0.00
+    300     Capital        10,000.00 C      0.00      0.00            10,000.00 C  credit
+    600     Gastos          1,400.00 D      0.00      0.00             1,400.00 D  debit
+            Grand total         0.00    5,000.00  5,000.00                 0.00
+    MOVED 102.1: from 202 to 102
 
-      """
-  })
+    """
 }
 
-test "trial moves a pair and a section, but not a line that went along" with scenarios {
-  with_examples(() => {
-    tree = """
-      number,name,kind,parent,side,when_reversed
-      100,Activo,section,,debit,
-      102,Bancos,line,100,debit,
-      113,IVA a favor,line,100,debit,213
-      200,Pasivo,section,,credit,
-      213,IVA por pagar,line,200,credit,113
-      500,Resultado cambiario,section,,credit,600
-      501,Diferencias,line,500,credit,
-      600,Gastos,section,,debit,
+test "trial moves a pair and a section, but not a line that went along" {
+  tree = """
+    number,name,kind,parent,side,when_reversed
+    100,Activo,section,,debit,
+    102,Bancos,line,100,debit,
+    113,IVA a favor,line,100,debit,213
+    200,Pasivo,section,,credit,
+    213,IVA por pagar,line,200,credit,113
+    500,Resultado cambiario,section,,credit,600
+    501,Diferencias,line,500,credit,
+    600,Gastos,section,,debit,
 
-      """
+    """
 
-    entries = """
-      date,account,debit,credit
-      2026-12-20,102,150.00,
-      2026-12-20,113,60.00,
-      2026-12-20,213,,160.00
-      2026-12-20,501,,50.00
-      2027-01-15,113,,100.00
-      2027-01-15,213,185.00,
-      2027-01-15,501,80.00,
-      2027-01-15,102,,165.00
+  entries = """
+    date,account,debit,credit
+    2026-12-20,102,150.00,
+    2026-12-20,113,60.00,
+    2026-12-20,213,,160.00
+    2026-12-20,501,,50.00
+    2027-01-15,113,,100.00
+    2027-01-15,213,185.00,
+    2027-01-15,501,80.00,
+    2027-01-15,102,,165.00
 
-      """
+    """
 
-    result = run_trial(tree, entries, "2027-01-15 2027-01-15")
-    expect result.exit_code == 0
-    expect result.stderr == ""
-    expect result.stdout == """
-      Trial balance from 2027-01-15 to 2027-01-15
-      Number  Account                 Opening  Debits  Credits     Moved  Closing
-      100     Activo                 210.00 D  185.00   165.00  220.00 C  10.00 D  debit
-      102       Bancos               150.00 D    0.00   165.00            15.00 C
-      213       IVA por pagar        160.00 C  185.00     0.00            25.00 D  changed sides, from 200
-      200     Pasivo                 160.00 C    0.00   100.00  220.00 D  40.00 C  credit
-      113       IVA a favor           60.00 D    0.00   100.00            40.00 C  changed sides, from 100
-      600     Gastos                   0.00     80.00     0.00   50.00 C  30.00 D  debit
-      500       Resultado cambiario   50.00 C   80.00     0.00            30.00 D  changed sides
-      501         Diferencias         50.00 C   80.00     0.00            30.00 D
-              Grand total              0.00    265.00   265.00             0.00
-      MOVED 113: from 100 to 200
-      MOVED 213: from 200 to 100
-      MOVED 500: from the top to 600
+  result = run_on("trial tree entries 2027-01-15 2027-01-15", tree, entries)
+  expect result.exit_code == 0
+  expect result.stderr == ""
+  expect result.stdout == """
+    Trial balance from 2027-01-15 to 2027-01-15
+    Number  Account                 Opening  Debits  Credits     Moved  Closing
+    100     Activo                 210.00 D  185.00   165.00  220.00 C  10.00 D  debit
+    102       Bancos               150.00 D    0.00   165.00            15.00 C
+    213       IVA por pagar        160.00 C  185.00     0.00            25.00 D  changed sides, from 200
+    200     Pasivo                 160.00 C    0.00   100.00  220.00 D  40.00 C  credit
+    113       IVA a favor           60.00 D    0.00   100.00            40.00 C  changed sides, from 100
+    600     Gastos                   0.00     80.00     0.00   50.00 C  30.00 D  debit
+    500       Resultado cambiario   50.00 C   80.00     0.00            30.00 D  changed sides
+    501         Diferencias         50.00 C   80.00     0.00            30.00 D
+            Grand total              0.00    265.00   265.00             0.00
+    MOVED 113: from 100 to 200
+    MOVED 213: from 200 to 100
+    MOVED 500: from the top to 600
 
-      """
-  })
+    """
 }
 
-test "trial flags the accounts with no place" with scenarios {
-  with_examples(() => {
-    tree = """
-      number,name,kind,parent,side,when_reversed
-      100,Activo,section,,debit,
-      102,Bancos,line,100,debit,
-      213,IVA por pagar,line,210,credit,
-      300,Capital,section,,credit,
+test "trial flags the accounts with no place" {
+  tree = """
+    number,name,kind,parent,side,when_reversed
+    100,Activo,section,,debit,
+    102,Bancos,line,100,debit,
+    213,IVA por pagar,line,210,credit,
+    300,Capital,section,,credit,
 
-      """
+    """
 
-    entries = """
-      date,account,debit,credit
-      2026-12-10,102,500.00,
-      2026-12-10,899,30.00,
-      2026-12-10,213,,80.00
-      2026-12-10,300,,450.00
-      2027-01-17,213,20.00,
-      2027-01-17,102,,20.00
+  entries = """
+    date,account,debit,credit
+    2026-12-10,102,500.00,
+    2026-12-10,899,30.00,
+    2026-12-10,213,,80.00
+    2026-12-10,300,,450.00
+    2027-01-17,213,20.00,
+    2027-01-17,102,,20.00
 
-      """
+    """
 
-    result = run_trial(tree, entries, "2027-01-01 2027-01-31")
-    expect result.exit_code == 1
-    expect result.stderr == "totals: the report has no place for 2 accounts\n"
-    expect result.stdout == """
-      Trial balance from 2027-01-01 to 2027-01-31
-      Number  Account         Opening  Debits  Credits  Moved   Closing
-      100     Activo         500.00 D    0.00    20.00         480.00 D  debit
-      102       Bancos       500.00 D    0.00    20.00         480.00 D
-      300     Capital        450.00 C    0.00     0.00         450.00 C  credit
-      213     IVA por pagar   80.00 C   20.00     0.00          60.00 C  NO PLACE: its parent, 210, isn't in the tree
-      899                     30.00 D    0.00     0.00          30.00 D  NO PLACE: it isn't in the tree
-              Grand total      0.00     20.00    20.00           0.00
+  result = run_on("trial tree entries 2027-01-01 2027-01-31", tree, entries)
+  expect result.exit_code == 1
+  expect result.stderr == "totals: the report has no place for 2 accounts\n"
+  expect result.stdout == """
+    Trial balance from 2027-01-01 to 2027-01-31
+    Number  Account         Opening  Debits  Credits  Moved   Closing
+    100     Activo         500.00 D    0.00    20.00         480.00 D  debit
+    102       Bancos       500.00 D    0.00    20.00         480.00 D
+    300     Capital        450.00 C    0.00     0.00         450.00 C  credit
+    213     IVA por pagar   80.00 C   20.00     0.00          60.00 C  NO PLACE: its parent, 210, isn't in the tree
+    899                     30.00 D    0.00     0.00          30.00 D  NO PLACE: it isn't in the tree
+            Grand total      0.00     20.00    20.00           0.00
 
-      """
-  })
+    """
 }
 
 const two_sections = """
@@ -793,61 +771,55 @@ const two_sections = """
 
   """
 
-test "trial warns of imbalances that cancel" with scenarios {
-  with_examples(() => {
-    entries = """
-      date,account,debit,credit
-      2026-12-31,100,1250.00,
-      2027-01-01,300,,1250.00
-      2027-02-01,100,3.00,
+test "trial warns of imbalances that cancel" {
+  entries = """
+    date,account,debit,credit
+    2026-12-31,100,1250.00,
+    2027-01-01,300,,1250.00
+    2027-02-01,100,3.00,
 
-      """
+    """
 
-    result = run_trial(two_sections, entries, "2027-01-01 2027-01-31")
-    expect result.exit_code == 1
-    expect result.stderr == out_of_balance
-    expect result.stdout == """
-      Trial balance from 2027-01-01 to 2027-01-31
-      Number  Account         Opening  Debits   Credits  Moved     Closing
-      100     Activo       1,250.00 D    0.00      0.00         1,250.00 D  debit
-      300     Capital          0.00      0.00  1,250.00         1,250.00 C  credit
-              Grand total  1,250.00 D    0.00  1,250.00             0.00
-      Entries after the period, left out: 1
-      OUT OF BALANCE before the period: debits exceed credits by 1,250.00
-      OUT OF BALANCE in the period: credits exceed debits by 1,250.00
+  result = run_on("trial tree entries 2027-01-01 2027-01-31", two_sections, entries)
+  expect result.exit_code == 1
+  expect result.stderr == out_of_balance
+  expect result.stdout == """
+    Trial balance from 2027-01-01 to 2027-01-31
+    Number  Account         Opening  Debits   Credits  Moved     Closing
+    100     Activo       1,250.00 D    0.00      0.00         1,250.00 D  debit
+    300     Capital          0.00      0.00  1,250.00         1,250.00 C  credit
+            Grand total  1,250.00 D    0.00  1,250.00             0.00
+    Entries after the period, left out: 1
+    OUT OF BALANCE before the period: debits exceed credits by 1,250.00
+    OUT OF BALANCE in the period: credits exceed debits by 1,250.00
 
-      """
-  })
+    """
 }
 
 const dated_entries = "date,account,debit,credit\n2027-01-10,100,5.00,\n2027-01-10,300,,5.00\n"
 const real_day = "must be a real day, written as 2027-01-31 or 31/01/2027"
 
-test "trial refuses a bad row, even after the period" with scenarios {
-  with_examples(() => {
-    (row, problem) = each(
-      ("29/02/2027,100,1.00,", Text("date: {real_day}, on line 4")),
-      ("28/02/2027,,1.00,", Text("account: can't be blank, on line 4")),
-      (
-        "28/02/2027,100,9999999999999999,",
-        Text("line 4: the amounts add up to more than 10,000,000,000,000,000.00"),
-      ),
-    )
-    expect run_trial(two_sections, "{dated_entries}{row}\n", "2027-01-01 2027-01-31")
-      == CommandResult { exit_code: 2, stderr: "totals: entries: {problem}\n" }
-  })
+test "trial refuses a bad row, even after the period" {
+  (row, problem) = each(
+    ("29/02/2027,100,1.00,", Text("date: {real_day}, on line 4")),
+    ("28/02/2027,,1.00,", Text("account: can't be blank, on line 4")),
+    (
+      "28/02/2027,100,9999999999999999,",
+      Text("line 4: the amounts add up to more than 10,000,000,000,000,000.00"),
+    ),
+  )
+  expect run_on("trial tree entries 2027-01-01 2027-01-31", two_sections, "{dated_entries}{row}\n")
+    == CommandResult { exit_code: 2, stderr: "totals: entries: {problem}\n" }
 }
 
-test "trial names the argument that it refuses" with scenarios {
-  with_examples(() => {
-    (period, problem) = each(
-      ("01/02/2027 31/01/2027", Text("FROM, 2027-02-01, is after TO, 2027-01-31")),
-      ("2027-1-1 31/01/2027", Text("FROM: {real_day}")),
-      ("01/01/2027 01/31/2027", Text("TO: {real_day}")),
-    )
-    expect run_trial(two_sections, dated_entries, period)
-      == CommandResult { exit_code: 2, stderr: "totals: {problem}\n" }
-  })
+test "trial names the argument that it refuses" {
+  (period, problem) = each(
+    ("01/02/2027 31/01/2027", Text("FROM, 2027-02-01, is after TO, 2027-01-31")),
+    ("2027-1-1 31/01/2027", Text("FROM: {real_day}")),
+    ("01/01/2027 01/31/2027", Text("TO: {real_day}")),
+  )
+  expect run_on("trial tree entries {period}", two_sections, dated_entries)
+    == CommandResult { exit_code: 2, stderr: "totals: {problem}\n" }
 }
 
 // The books before a period and up to its end, and the entries in it.
@@ -916,7 +888,7 @@ test "trial prints each of the model's figures in its row and column" (
   postings: List<DatedPosting>,
   numbering: Numbering,
   days: (Day, Day),
-) with scenarios {
+) {
   tree = samples.tree(each(samples.variants(rows)), numbering)
   (from, to) = (min(days.0, days.1), max(days.0, days.1))
   var posted = copy postings
@@ -946,7 +918,9 @@ test "trial prints each of the model's figures in its row and column" (
       file.add("{each.date},{each.entry.account},{amount.debits},{amount.credits}\n")
     }
 
-    result = run_trial(sheets.write_tree(tree), file, "{samples.date(from)} {samples.date(to)}")
+    write_file("tree", sheets.write_tree(tree))
+    write_file("entries", file)
+    result = run_command("trial tree entries {samples.date(from)} {samples.date(to)}")
     lines = result.stdout.lines()
     end = 1 + (lines.find_where(line => line.contains("Grand total")) else panic("it's printed"))
     expect lines[0] == "Trial balance from {samples.date(from)} to {samples.date(to)}"
@@ -993,157 +967,140 @@ const catalogue = """
 
   """
 
-fn run_with(command: Str, tree: Str, entries: Str) -> CommandResult {
-  write_file("tree", tree)
-  write_file("entries", entries)
-  run_command(command)
+test "report prints the empty rows unless it's asked not to" {
+  entries = """
+    date,account,debit,credit
+    2027-01-05,105,500.00,
+    2027-01-05,401,,500.00
+    2027-01-20,102.1,500.00,
+    2027-01-20,105,,500.00
+
+    """
+
+  result = run_on("report tree entries", catalogue, entries)
+  expect result.exit_code == 0
+  expect result.stderr == ""
+  expect result.stdout == """
+    Number      Account                                   Debits   Credits  Balance
+    100         Activo                                  1,000.00    500.00   500.00  debit
+    102           Bancos                                  500.00      0.00   500.00
+    102.1           Cheques                               500.00      0.00   500.00
+    105           Clientes                                500.00    500.00     0.00
+    115.01.001    Inventario de mercancias en transito      0.00      0.00     0.00
+    200         Pasivo                                      0.00      0.00     0.00  credit
+    202           Acreedores                                0.00      0.00     0.00
+    400         Ingresos                                    0.00    500.00   500.00  credit
+    401           Ventas                                    0.00    500.00   500.00
+    402           Devoluciones                              0.00      0.00     0.00  offset
+    600         Gastos                                      0.00      0.00     0.00  debit
+                Grand total                             1,000.00  1,000.00
+
+    """
 }
 
-test "report prints the empty rows unless it's asked not to" with scenarios {
-  with_examples(() => {
-    entries = """
-      date,account,debit,credit
-      2027-01-05,105,500.00,
-      2027-01-05,401,,500.00
-      2027-01-20,102.1,500.00,
-      2027-01-20,105,,500.00
+test "--hide-empty keeps a settled account, and leaves out one whose entry was undone" {
+  entries = """
+    date,account,debit,credit
+    2027-01-05,105,500.00,
+    2027-01-05,401,,500.00
+    2027-01-20,102.1,500.00,
+    2027-01-20,105,,500.00
+    2027-01-21,402,30.00,
+    2027-01-22,402,-30.00,
 
-      """
+    """
 
-    result = run_with("report tree entries", catalogue, entries)
-    expect result.exit_code == 0
-    expect result.stderr == ""
-    expect result.stdout == """
-      Number      Account                                   Debits   Credits  Balance
-      100         Activo                                  1,000.00    500.00   500.00  debit
-      102           Bancos                                  500.00      0.00   500.00
-      102.1           Cheques                               500.00      0.00   500.00
-      105           Clientes                                500.00    500.00     0.00
-      115.01.001    Inventario de mercancias en transito      0.00      0.00     0.00
-      200         Pasivo                                      0.00      0.00     0.00  credit
-      202           Acreedores                                0.00      0.00     0.00
-      400         Ingresos                                    0.00    500.00   500.00  credit
-      401           Ventas                                    0.00    500.00   500.00
-      402           Devoluciones                              0.00      0.00     0.00  offset
-      600         Gastos                                      0.00      0.00     0.00  debit
-                  Grand total                             1,000.00  1,000.00
+  result = run_on("report --hide-empty tree entries", catalogue, entries)
+  expect result.exit_code == 0
+  expect result.stderr == ""
+  expect result.stdout == """
+    Number  Account        Debits   Credits  Balance
+    100     Activo       1,000.00    500.00   500.00  debit
+    102       Bancos       500.00      0.00   500.00
+    102.1       Cheques    500.00      0.00   500.00
+    105       Clientes     500.00    500.00     0.00
+    400     Ingresos         0.00    500.00   500.00  credit
+    401       Ventas         0.00    500.00   500.00
+            Grand total  1,000.00  1,000.00
 
-      """
-  })
+    """
 }
 
-test "--hide-empty keeps a settled account, and leaves out one whose entry was undone"
-    with scenarios {
-  with_examples(() => {
-    entries = """
-      date,account,debit,credit
-      2027-01-05,105,500.00,
-      2027-01-05,401,,500.00
-      2027-01-20,102.1,500.00,
-      2027-01-20,105,,500.00
-      2027-01-21,402,30.00,
-      2027-01-22,402,-30.00,
+test "--hide-empty leaves out the headings that a line has left" {
+  entries = """
+    date,account,debit,credit
+    2027-01-05,600,1200.00,
+    2027-01-05,102.1,,1200.00
 
-      """
+    """
 
-    result = run_with("report --hide-empty tree entries", catalogue, entries)
-    expect result.exit_code == 0
-    expect result.stderr == ""
-    expect result.stdout == """
-      Number  Account        Debits   Credits  Balance
-      100     Activo       1,000.00    500.00   500.00  debit
-      102       Bancos       500.00      0.00   500.00
-      102.1       Cheques    500.00      0.00   500.00
-      105       Clientes     500.00    500.00     0.00
-      400     Ingresos         0.00    500.00   500.00  credit
-      401       Ventas         0.00    500.00   500.00
-              Grand total  1,000.00  1,000.00
+  result = run_on("report tree entries --hide-empty", catalogue, entries)
+  expect result.exit_code == 0
+  expect result.stderr == ""
+  expect result.stdout == """
+    Number  Account         Debits   Credits   Balance
+    200     Pasivo            0.00  1,200.00  1,200.00  credit
+    202       Acreedores      0.00  1,200.00  1,200.00
+    102.1       Cheques       0.00  1,200.00  1,200.00  changed sides, from 102
+    600     Gastos        1,200.00      0.00  1,200.00  debit
+            Grand total   1,200.00  1,200.00
 
-      """
-  })
+    """
 }
 
-test "--hide-empty leaves out the headings that a line has left" with scenarios {
-  with_examples(() => {
-    entries = """
-      date,account,debit,credit
-      2027-01-05,600,1200.00,
-      2027-01-05,102.1,,1200.00
+test "--hide-empty still warns of books that don't balance" {
+  entries = """
+    date,account,debit,credit
+    2027-01-05,105,500.00,
+    2027-01-05,401,,499.99
 
-      """
+    """
 
-    result = run_with("report tree entries --hide-empty", catalogue, entries)
-    expect result.exit_code == 0
-    expect result.stderr == ""
-    expect result.stdout == """
-      Number  Account         Debits   Credits   Balance
-      200     Pasivo            0.00  1,200.00  1,200.00  credit
-      202       Acreedores      0.00  1,200.00  1,200.00
-      102.1       Cheques       0.00  1,200.00  1,200.00  changed sides, from 102
-      600     Gastos        1,200.00      0.00  1,200.00  debit
-              Grand total   1,200.00  1,200.00
+  result = run_on("report --hide-empty tree entries", catalogue, entries)
+  expect result.exit_code == 1
+  expect result.stderr == out_of_balance
+  expect result.stdout == """
+    Number  Account      Debits  Credits  Balance
+    100     Activo       500.00     0.00   500.00  debit
+    105       Clientes   500.00     0.00   500.00
+    400     Ingresos       0.00   499.99   499.99  credit
+    401       Ventas       0.00   499.99   499.99
+            Grand total  500.00   499.99
+    OUT OF BALANCE: debits exceed credits by 0.01
 
-      """
-  })
+    """
 }
 
-test "--hide-empty still warns of books that don't balance" with scenarios {
-  with_examples(() => {
-    entries = """
-      date,account,debit,credit
-      2027-01-05,105,500.00,
-      2027-01-05,401,,499.99
+test "--hide-empty keeps a flag whose amounts are all zero" {
+  tree = "{catalogue}213,IVA,line,210,credit,\n"
+  entries = "account,debit,credit\n899,5.00,\n899,-5.00,\n"
+  result = run_on("report --hide-empty tree entries", tree, entries)
+  expect result.exit_code == 1
+  expect result.stderr == "totals: the report has no place for 2 accounts\n"
+  expect result.stdout == """
+    Number  Account      Debits  Credits  Balance
+    213     IVA            0.00     0.00           NO PLACE: its parent, 210, isn't in the tree
+    899                    0.00     0.00           NO PLACE: it isn't in the tree
+            Grand total    0.00     0.00
 
-      """
-
-    result = run_with("report --hide-empty tree entries", catalogue, entries)
-    expect result.exit_code == 1
-    expect result.stderr == out_of_balance
-    expect result.stdout == """
-      Number  Account      Debits  Credits  Balance
-      100     Activo       500.00     0.00   500.00  debit
-      105       Clientes   500.00     0.00   500.00
-      400     Ingresos       0.00   499.99   499.99  credit
-      401       Ventas       0.00   499.99   499.99
-              Grand total  500.00   499.99
-      OUT OF BALANCE: debits exceed credits by 0.01
-
-      """
-  })
+    """
 }
 
-test "--hide-empty keeps a flag whose amounts are all zero" with scenarios {
-  with_examples(() => {
-    tree = "{catalogue}213,IVA,line,210,credit,\n"
-    result = run_on("report --hide-empty", tree, "899,5.00,\n899,-5.00,\n")
-    expect result.exit_code == 1
-    expect result.stderr == "totals: the report has no place for 2 accounts\n"
-    expect result.stdout == """
-      Number  Account      Debits  Credits  Balance
-      213     IVA            0.00     0.00           NO PLACE: its parent, 210, isn't in the tree
-      899                    0.00     0.00           NO PLACE: it isn't in the tree
-              Grand total    0.00     0.00
+test "--hide-empty keeps the empty headings above a line that stays" {
+  entries = "account,debit,credit\n102.1,30.00,\n102,-30.00,\n"
+  result = run_on("report --hide-empty tree entries", catalogue, entries)
+  expect result.exit_code == 0
+  expect result.stdout == """
+    Number  Account      Debits  Credits  Balance
+    100     Activo         0.00     0.00     0.00  debit
+    102       Bancos       0.00     0.00     0.00
+    102.1       Cheques   30.00     0.00    30.00
+            Grand total    0.00     0.00
 
-      """
-  })
+    """
 }
 
-test "--hide-empty keeps the empty headings above a line that stays" with scenarios {
-  with_examples(() => {
-    result = run_on("report --hide-empty", catalogue, "102.1,30.00,\n102,-30.00,\n")
-    expect result.exit_code == 0
-    expect result.stdout == """
-      Number  Account      Debits  Credits  Balance
-      100     Activo         0.00     0.00     0.00  debit
-      102       Bancos       0.00     0.00     0.00
-      102.1       Cheques   30.00     0.00    30.00
-              Grand total    0.00     0.00
-
-      """
-  })
-}
-
-test "the other commands refuse --hide-empty" with scenarios {
+test "the other commands refuse --hide-empty" {
   with_examples(() => {
     result = run_command(
       each(
@@ -1157,189 +1114,175 @@ test "the other commands refuse --hide-empty" with scenarios {
   })
 }
 
-test "trial --hide-empty keeps a balance that's carried, but not a settled account" with scenarios {
-  with_examples(() => {
-    entries = """
-      date,account,debit,credit
-      2026-12-05,105,500.00,
-      2026-12-05,401,,500.00
-      2026-12-20,102.1,500.00,
-      2026-12-20,105,,500.00
-      2027-01-10,600,80.00,
-      2027-01-10,102.1,,80.00
-      2027-02-01,402,20.00,
-      2027-02-01,102.1,,20.00
+test "trial --hide-empty keeps a balance that's carried, but not a settled account" {
+  entries = """
+    date,account,debit,credit
+    2026-12-05,105,500.00,
+    2026-12-05,401,,500.00
+    2026-12-20,102.1,500.00,
+    2026-12-20,105,,500.00
+    2027-01-10,600,80.00,
+    2027-01-10,102.1,,80.00
+    2027-02-01,402,20.00,
+    2027-02-01,102.1,,20.00
 
-      """
+    """
 
-    result = run_with("trial --hide-empty tree entries 2027-01-01 2027-01-31", catalogue, entries)
-    expect result.exit_code == 0
-    expect result.stderr == ""
-    expect result.stdout == """
-      Trial balance from 2027-01-01 to 2027-01-31
-      Number  Account       Opening  Debits  Credits  Moved   Closing
-      100     Activo       500.00 D    0.00    80.00         420.00 D  debit
-      102       Bancos     500.00 D    0.00    80.00         420.00 D
-      102.1       Cheques  500.00 D    0.00    80.00         420.00 D
-      400     Ingresos     500.00 C    0.00     0.00         500.00 C  credit
-      401       Ventas     500.00 C    0.00     0.00         500.00 C
-      600     Gastos         0.00     80.00     0.00          80.00 D  debit
-              Grand total    0.00     80.00    80.00           0.00
-      Entries after the period, left out: 2
+  result = run_on("trial --hide-empty tree entries 2027-01-01 2027-01-31", catalogue, entries)
+  expect result.exit_code == 0
+  expect result.stderr == ""
+  expect result.stdout == """
+    Trial balance from 2027-01-01 to 2027-01-31
+    Number  Account       Opening  Debits  Credits  Moved   Closing
+    100     Activo       500.00 D    0.00    80.00         420.00 D  debit
+    102       Bancos     500.00 D    0.00    80.00         420.00 D
+    102.1       Cheques  500.00 D    0.00    80.00         420.00 D
+    400     Ingresos     500.00 C    0.00     0.00         500.00 C  credit
+    401       Ventas     500.00 C    0.00     0.00         500.00 C
+    600     Gastos         0.00     80.00     0.00          80.00 D  debit
+            Grand total    0.00     80.00    80.00           0.00
+    Entries after the period, left out: 2
 
-      """
-  })
+    """
 }
 
-test "trial --hide-empty keeps the headings that a balance has left" with scenarios {
-  with_examples(() => {
-    entries = """
-      date,account,debit,credit
-      2026-12-05,102.1,500.00,
-      2026-12-05,401,,500.00
-      2027-01-10,600,800.00,
-      2027-01-10,102.1,,800.00
+test "trial --hide-empty keeps the headings that a balance has left" {
+  entries = """
+    date,account,debit,credit
+    2026-12-05,102.1,500.00,
+    2026-12-05,401,,500.00
+    2027-01-10,600,800.00,
+    2027-01-10,102.1,,800.00
 
-      """
+    """
 
-    result = run_with("trial tree entries 1/1/2027 31/1/2027 --hide-empty", catalogue, entries)
-    expect result.exit_code == 0
-    expect result.stderr == ""
-    expect result.stdout == """
-      Trial balance from 2027-01-01 to 2027-01-31
-      Number  Account        Opening  Debits  Credits     Moved   Closing
-      100     Activo        500.00 D    0.00     0.00  500.00 C    0.00    debit
-      102       Bancos      500.00 D    0.00     0.00  500.00 C    0.00
-      200     Pasivo          0.00      0.00   800.00  500.00 D  300.00 C  credit
-      202       Acreedores    0.00      0.00   800.00  500.00 D  300.00 C
-      102.1       Cheques   500.00 D    0.00   800.00            300.00 C  changed sides, from 102
-      400     Ingresos      500.00 C    0.00     0.00            500.00 C  credit
-      401       Ventas      500.00 C    0.00     0.00            500.00 C
-      600     Gastos          0.00    800.00     0.00            800.00 D  debit
-              Grand total     0.00    800.00   800.00              0.00
-      MOVED 102.1: from 102 to 202
+  result = run_on("trial tree entries 1/1/2027 31/1/2027 --hide-empty", catalogue, entries)
+  expect result.exit_code == 0
+  expect result.stderr == ""
+  expect result.stdout == """
+    Trial balance from 2027-01-01 to 2027-01-31
+    Number  Account        Opening  Debits  Credits     Moved   Closing
+    100     Activo        500.00 D    0.00     0.00  500.00 C    0.00    debit
+    102       Bancos      500.00 D    0.00     0.00  500.00 C    0.00
+    200     Pasivo          0.00      0.00   800.00  500.00 D  300.00 C  credit
+    202       Acreedores    0.00      0.00   800.00  500.00 D  300.00 C
+    102.1       Cheques   500.00 D    0.00   800.00            300.00 C  changed sides, from 102
+    400     Ingresos      500.00 C    0.00     0.00            500.00 C  credit
+    401       Ventas      500.00 C    0.00     0.00            500.00 C
+    600     Gastos          0.00    800.00     0.00            800.00 D  debit
+            Grand total     0.00    800.00   800.00              0.00
+    MOVED 102.1: from 102 to 202
 
-      """
-  })
+    """
 }
 
-test "trial --hide-empty prints the titles and the grand total, if nothing else" with scenarios {
-  with_examples(() => {
-    entries = """
-      date,account,debit,credit
-      2027-02-05,102.1,500.00,
-      2027-02-05,401,,500.00
+test "trial --hide-empty prints the titles and the grand total, if nothing else" {
+  entries = """
+    date,account,debit,credit
+    2027-02-05,102.1,500.00,
+    2027-02-05,401,,500.00
 
-      """
+    """
 
-    result = run_with("trial tree --hide-empty entries 2027-01-01 2027-01-31", catalogue, entries)
-    expect result.exit_code == 0
-    expect result.stderr == ""
-    expect result.stdout == """
-      Trial balance from 2027-01-01 to 2027-01-31
-      Number  Account      Opening  Debits  Credits  Moved  Closing
-              Grand total   0.00      0.00     0.00          0.00
-      No entries before the period, so every Opening is 0.00
-      Entries after the period, left out: 2
+  result = run_on("trial tree --hide-empty entries 2027-01-01 2027-01-31", catalogue, entries)
+  expect result.exit_code == 0
+  expect result.stderr == ""
+  expect result.stdout == """
+    Trial balance from 2027-01-01 to 2027-01-31
+    Number  Account      Opening  Debits  Credits  Moved  Closing
+            Grand total   0.00      0.00     0.00          0.00
+    No entries before the period, so every Opening is 0.00
+    Entries after the period, left out: 2
 
-      """
-  })
+    """
 }
 
-test "trial --hide-empty keeps an empty flag, and the heading of a depreciated asset"
-    with scenarios {
-  with_examples(() => {
-    tree = """
-      number,name,kind,parent,side,when_reversed
-      100,Activo,section,,debit,
-      102,Bancos,line,100,debit,
-      150,Activo fijo,line,100,debit,
-      153,Edificios,line,150,debit,
-      154,Equipo,line,150,debit,
-      171,Depreciación,offset,150,credit,
-      300,Capital,section,,credit,
+test "trial --hide-empty keeps an empty flag, and the heading of a depreciated asset" {
+  tree = """
+    number,name,kind,parent,side,when_reversed
+    100,Activo,section,,debit,
+    102,Bancos,line,100,debit,
+    150,Activo fijo,line,100,debit,
+    153,Edificios,line,150,debit,
+    154,Equipo,line,150,debit,
+    171,Depreciación,offset,150,credit,
+    300,Capital,section,,credit,
 
-      """
+    """
 
-    entries = """
-      date,account,debit,credit
-      2026-12-01,102,50.00,
-      2026-12-01,300,,50.00
-      2026-12-01,154,900.00,
-      2026-12-01,171,,900.00
-      2026-12-02,899,7.00,7.00
+  entries = """
+    date,account,debit,credit
+    2026-12-01,102,50.00,
+    2026-12-01,300,,50.00
+    2026-12-01,154,900.00,
+    2026-12-01,171,,900.00
+    2026-12-02,899,7.00,7.00
 
-      """
+    """
 
-    result = run_trial(tree, entries, "2027-01-01 --hide-empty 2027-01-31")
-    expect result.exit_code == 1
-    expect result.stderr == "totals: the report has no place for 1 account\n"
-    expect result.stdout == """
-      Trial balance from 2027-01-01 to 2027-01-31
-      Number  Account            Opening  Debits  Credits  Moved   Closing
-      100     Activo             50.00 D    0.00     0.00          50.00 D  debit
-      102       Bancos           50.00 D    0.00     0.00          50.00 D
-      150       Activo fijo       0.00      0.00     0.00           0.00
-      154         Equipo        900.00 D    0.00     0.00         900.00 D
-      171         Depreciación  900.00 C    0.00     0.00         900.00 C  offset
-      300     Capital            50.00 C    0.00     0.00          50.00 C  credit
-      899                         0.00      0.00     0.00           0.00    NO PLACE: it isn't in the tree
-              Grand total         0.00      0.00     0.00           0.00
+  result = run_on("trial tree entries 2027-01-01 --hide-empty 2027-01-31", tree, entries)
+  expect result.exit_code == 1
+  expect result.stderr == "totals: the report has no place for 1 account\n"
+  expect result.stdout == """
+    Trial balance from 2027-01-01 to 2027-01-31
+    Number  Account            Opening  Debits  Credits  Moved   Closing
+    100     Activo             50.00 D    0.00     0.00          50.00 D  debit
+    102       Bancos           50.00 D    0.00     0.00          50.00 D
+    150       Activo fijo       0.00      0.00     0.00           0.00
+    154         Equipo        900.00 D    0.00     0.00         900.00 D
+    171         Depreciación  900.00 C    0.00     0.00         900.00 C  offset
+    300     Capital            50.00 C    0.00     0.00          50.00 C  credit
+    899                         0.00      0.00     0.00           0.00    NO PLACE: it isn't in the tree
+            Grand total         0.00      0.00     0.00           0.00
 
-      """
-  })
+    """
 }
 
-test "trial --hide-empty keeps an empty section for the sake of the lines far below it"
-    with scenarios {
-  with_examples(() => {
-    tree = """
-      number,name,kind,parent,side,when_reversed
-      100,Activo,section,,debit,
-      105,Clientes,line,100,debit,
-      150,Activo fijo,line,100,debit,
-      154,Equipo,line,150,debit,
-      171,Depreciacion,offset,150,credit,
-      180,Anticipos,line,999,debit,
-      200,Pasivo,section,,credit,
-      300,Capital,section,,credit,
-      600,Gastos,section,,debit,
+test "trial --hide-empty keeps an empty section for the sake of the lines far below it" {
+  tree = """
+    number,name,kind,parent,side,when_reversed
+    100,Activo,section,,debit,
+    105,Clientes,line,100,debit,
+    150,Activo fijo,line,100,debit,
+    154,Equipo,line,150,debit,
+    171,Depreciacion,offset,150,credit,
+    180,Anticipos,line,999,debit,
+    200,Pasivo,section,,credit,
+    300,Capital,section,,credit,
+    600,Gastos,section,,debit,
 
-      """
+    """
 
-    entries = """
-      date,account,debit,credit
-      2022-01-10,154,800.00,
-      2022-01-10,300,,800.00
-      2026-12-31,600,800.00,
-      2026-12-31,171,,800.00
+  entries = """
+    date,account,debit,credit
+    2022-01-10,154,800.00,
+    2022-01-10,300,,800.00
+    2026-12-31,600,800.00,
+    2026-12-31,171,,800.00
 
-      """
+    """
 
-    result = run_trial(tree, entries, "2027-01-01 2027-01-31 --hide-empty")
-    expect result.exit_code == 1
-    expect result.stderr == "totals: the report has no place for 1 account\n"
-    expect result.stdout == """
-      Trial balance from 2027-01-01 to 2027-01-31
-      Number  Account            Opening  Debits  Credits  Moved   Closing
-      100     Activo              0.00      0.00     0.00           0.00    debit
-      150       Activo fijo       0.00      0.00     0.00           0.00
-      154         Equipo        800.00 D    0.00     0.00         800.00 D
-      171         Depreciacion  800.00 C    0.00     0.00         800.00 C  offset
-      300     Capital           800.00 C    0.00     0.00         800.00 C  credit
-      600     Gastos            800.00 D    0.00     0.00         800.00 D  debit
-      180     Anticipos           0.00      0.00     0.00           0.00    NO PLACE: its parent, 999, isn't in the tree
-              Grand total         0.00      0.00     0.00           0.00
+  result = run_on("trial tree entries 2027-01-01 2027-01-31 --hide-empty", tree, entries)
+  expect result.exit_code == 1
+  expect result.stderr == "totals: the report has no place for 1 account\n"
+  expect result.stdout == """
+    Trial balance from 2027-01-01 to 2027-01-31
+    Number  Account            Opening  Debits  Credits  Moved   Closing
+    100     Activo              0.00      0.00     0.00           0.00    debit
+    150       Activo fijo       0.00      0.00     0.00           0.00
+    154         Equipo        800.00 D    0.00     0.00         800.00 D
+    171         Depreciacion  800.00 C    0.00     0.00         800.00 C  offset
+    300     Capital           800.00 C    0.00     0.00         800.00 C  credit
+    600     Gastos            800.00 D    0.00     0.00         800.00 D  debit
+    180     Anticipos           0.00      0.00     0.00           0.00    NO PLACE: its parent, 999, isn't in the tree
+            Grand total         0.00      0.00     0.00           0.00
 
-      """
-  })
+    """
 }
 
-test "the help mentions --hide-empty" with scenarios {
-  with_examples(() => {
-    result = run_command(each("--help", "report --help", "trial --help"))
-    expect result.exit_code == 0 and result.stdout.contains("--hide-empty")
-  })
+test "the help mentions --hide-empty" {
+  result = run_on(each("--help", "report --help", "trial --help"))
+  expect result.exit_code == 0 and result.stdout.contains("--hide-empty")
 }
 
 const cash_and_sales = """
@@ -1352,51 +1295,45 @@ const cash_and_sales = """
 const stray_quote =
   "a stray quote may have joined rows: a cell has a line break and a whole row's separators"
 
-test "the rows between two stray quotes aren't taken for one cell" with scenarios {
-  with_examples(() => {
-    rows = each("4,,100,\"\n1,70,,Otra\n4,,70,\"\n", "\"4,,100,\n1,70,,Otra\n4\",,70,\n")
-    entries = "account,debit,credit,memo\n1,100,,Venta\n{rows}"
-    expect run_with("report tree entries", cash_and_sales, entries)
-      == CommandResult { exit_code: 2, stderr: "totals: entries: line 3: {stray_quote}\n" }
-  })
+test "the rows between two stray quotes aren't taken for one cell" {
+  rows = each("4,,100,\"\n1,70,,Otra\n4,,70,\"\n", "\"4,,100,\n1,70,,Otra\n4\",,70,\n")
+  entries = "account,debit,credit,memo\n1,100,,Venta\n{rows}"
+  expect run_on("report tree entries", cash_and_sales, entries)
+    == CommandResult { exit_code: 2, stderr: "totals: entries: line 3: {stray_quote}\n" }
 }
 
-test "ditto marks in a chart don't cost it an account" with scenarios {
-  with_examples(() => {
-    write_file("chart", "number;name\n1;Ativo\n1.1;Bancos\n1.2;\"\n1.3;\"\n2;Passivo\n")
-    expect run_command("derive chart")
-      == CommandResult { exit_code: 2, stderr: "totals: chart: line 4: {stray_quote}\n" }
-  })
+test "ditto marks in a chart don't cost it an account" {
+  chart = "number;name\n1;Ativo\n1.1;Bancos\n1.2;\"\n1.3;\"\n2;Passivo\n"
+  expect run_on("derive chart", chart)
+    == CommandResult { exit_code: 2, stderr: "totals: chart: line 4: {stray_quote}\n" }
 }
 
-test "a memo may have a line break and a few separators, or many on one line" with scenarios {
-  with_examples(() => {
-    entries = """
-      account,debit,credit,memo
-      1,100,,"Venta de enero,
-      facturas 7, 8 y 9"
-      4,,100,"Facturas 7, 8, 9, 10, 11"
-      1,70.50,,Otra
-      4,,70,Otra
-      4,,.500,Redondeo
+test "a memo may have a line break and a few separators, or many on one line" {
+  entries = """
+    account,debit,credit,memo
+    1,100,,"Venta de enero,
+    facturas 7, 8 y 9"
+    4,,100,"Facturas 7, 8, 9, 10, 11"
+    1,70.50,,Otra
+    4,,70,Otra
+    4,,.500,Redondeo
 
-      """
+    """
 
-    expect run_with("report tree entries", cash_and_sales, entries) == CommandResult {
-      stdout: """
-        Number  Account      Debits  Credits  Balance
-        1       Caja         170.50     0.00   170.50  debit
-        4       Ventas         0.00   170.50   170.50  credit
-                Grand total  170.50   170.50
+  expect run_on("report tree entries", cash_and_sales, entries) == CommandResult {
+    stdout: """
+      Number  Account      Debits  Credits  Balance
+      1       Caja         170.50     0.00   170.50  debit
+      4       Ventas         0.00   170.50   170.50  credit
+              Grand total  170.50   170.50
 
-        """,
-    }
-  })
+      """,
+  }
 }
 
 const is_a_tree = "this is a tree, and check would ignore what it declares, so use compare"
 
-test "check doesn't approve a tree that compare finds differences in" with scenarios {
+test "check doesn't approve a tree that compare finds differences in" {
   with_examples(() => {
     tree = read_file("mexico/tree.csv") else panic("it's an example")
     write_file("tree", tree + "899,Por aclarar,line,600,debit,\n")
@@ -1406,8 +1343,7 @@ test "check doesn't approve a tree that compare finds differences in" with scena
   })
 }
 
-test "check refuses exactly the charts with all of a tree's columns, and old and derive none"
-    with scenarios {
+test "check refuses exactly the charts with all of a tree's columns, and old and derive none" {
   declared: [(Str, Str); 4] = [
     ("when_reversed", ""),
     (" side ", "credit"),
@@ -1424,90 +1360,78 @@ test "check refuses exactly the charts with all of a tree's columns, and old and
     }
   }
 
-  file = "{header}\n{row}\n".replace(",", each(",", ";", "\t", "|"))
-  with_examples(() => {
-    write_file("chart", "number,name\n1,Caja\n")
-    write_file("wider", file)
-    write_file("entries", "account,debit,credit\n1,5,5\n")
-    expect run_command("check wider entries")
-      == if missing == 0 {
-        CommandResult { exit_code: 2, stderr: "totals: wider: {is_a_tree}\n" }
-      } else {
-        CommandResult { stdout: "Lines that match the old report: 1 of 1\n" }
-      }
+  wider = "{header}\n{row}\n".replace(",", each(",", ";", "\t", "|"))
+  plain = "number,name\n1,Caja\n"
+  entries = "account,debit,credit\n1,5,5\n"
+  expect run_on("check chart entries", wider, entries)
+    == if missing == 0 {
+      CommandResult { exit_code: 2, stderr: "totals: chart: {is_a_tree}\n" }
+    } else {
+      CommandResult { stdout: "Lines that match the old report: 1 of 1\n" }
+    }
 
-    expect run_command("old wider entries") == run_command("old chart entries")
-    expect run_command("derive wider") == run_command("derive chart")
-  })
+  expect run_on("old chart entries", wider, entries) == run_on("old chart entries", plain, entries)
+  expect run_on("derive chart", wider) == run_on("derive chart", plain)
 }
 
-test "trial says so when it's given only one month's entries" with scenarios {
-  with_examples(() => {
-    tree = """
-      number,name,kind,parent,side,when_reversed
-      100,Activo,section,,debit,
-      102,Bancos,line,100,debit,
-      102.10,Inversiones,line,102,debit,202
-      200,Pasivo,section,,credit,
-      202,Acreedores,line,200,credit,
-      600,Gastos,section,,debit,
+test "trial says so when it's given only one month's entries" {
+  tree = """
+    number,name,kind,parent,side,when_reversed
+    100,Activo,section,,debit,
+    102,Bancos,line,100,debit,
+    102.10,Inversiones,line,102,debit,202
+    200,Pasivo,section,,credit,
+    202,Acreedores,line,200,credit,
+    600,Gastos,section,,debit,
 
-      """
+    """
 
-    entries = """
-      date,account,debit,credit
-      2027-01-01,600,50000.00,
-      2027-01-01,102.10,,50000.00
-      2027-02-01,600,10.00,
-      2027-02-01,202,,10.00
+  entries = """
+    date,account,debit,credit
+    2027-01-01,600,50000.00,
+    2027-01-01,102.10,,50000.00
+    2027-02-01,600,10.00,
+    2027-02-01,202,,10.00
 
-      """
+    """
 
-    result = run_trial(tree, entries, "2027-01-01 2027-01-31")
-    expect result.exit_code == 0
-    expect result.stderr == ""
-    expect result.stdout == """
-      Trial balance from 2027-01-01 to 2027-01-31
-      Number  Account          Opening     Debits    Credits  Moved      Closing
-      100     Activo            0.00         0.00       0.00              0.00    debit
-      102       Bancos          0.00         0.00       0.00              0.00
-      200     Pasivo            0.00         0.00  50,000.00         50,000.00 C  credit
-      202       Acreedores      0.00         0.00  50,000.00         50,000.00 C
-      102.10      Inversiones   0.00         0.00  50,000.00         50,000.00 C  changed sides, from 102
-      600     Gastos            0.00    50,000.00       0.00         50,000.00 D  debit
-              Grand total       0.00    50,000.00  50,000.00              0.00
-      MOVED 102.10: from 102 to 202
-      No entries before the period, so every Opening is 0.00
-      Entries after the period, left out: 2
+  result = run_on("trial tree entries 2027-01-01 2027-01-31", tree, entries)
+  expect result.exit_code == 0
+  expect result.stderr == ""
+  expect result.stdout == """
+    Trial balance from 2027-01-01 to 2027-01-31
+    Number  Account          Opening     Debits    Credits  Moved      Closing
+    100     Activo            0.00         0.00       0.00              0.00    debit
+    102       Bancos          0.00         0.00       0.00              0.00
+    200     Pasivo            0.00         0.00  50,000.00         50,000.00 C  credit
+    202       Acreedores      0.00         0.00  50,000.00         50,000.00 C
+    102.10      Inversiones   0.00         0.00  50,000.00         50,000.00 C  changed sides, from 102
+    600     Gastos            0.00    50,000.00       0.00         50,000.00 D  debit
+            Grand total       0.00    50,000.00  50,000.00              0.00
+    MOVED 102.10: from 102 to 202
+    No entries before the period, so every Opening is 0.00
+    Entries after the period, left out: 2
 
-      """
-  })
+    """
 }
 
-test "any earlier row is an entry before the period, even if it adds nothing" with scenarios {
-  with_examples(() => {
-    rows =
-      each("2026-12-31,100,,\n", "2026-12-31,100,5,\n2026-12-31,100,-5,\n", "1/1/0001,899,0,0\n")
-    result = run_trial(two_sections, dated_entries + rows, "2027-01-01 2027-01-31")
-    expect result.stdout.contains("Grand total") and not result.stdout.contains("No entries")
-  })
+test "any earlier row is an entry before the period, even if it adds nothing" {
+  rows = each("2026-12-31,100,,\n", "2026-12-31,100,5,\n2026-12-31,100,-5,\n", "1/1/0001,899,0,0\n")
+  result = run_on("trial tree entries 2027-01-01 2027-01-31", two_sections, dated_entries + rows)
+  expect result.stdout.contains("Grand total") and not result.stdout.contains("No entries")
 }
 
-test "blank rows above the header don't get a file refused" with scenarios {
-  with_examples(() => {
-    write_file("chart", ";;\n  \nnumber;name;parent\n1;Ativo;\n1.1;Caixa;1\n3;Receitas;\n")
-    write_file("entries", ",,\n\n , ,\naccount,debit,credit\n1.1,5,\n,,\n3,,5\n")
-    expect run_command("check chart entries")
-      == CommandResult { stdout: "Lines that match the old report: 3 of 3\n" }
-  })
+test "blank rows above the header don't get a file refused" {
+  chart = ";;\n  \nnumber;name;parent\n1;Ativo;\n1.1;Caixa;1\n3;Receitas;\n"
+  entries = ",,\n\n , ,\naccount,debit,credit\n1.1,5,\n,,\n3,,5\n"
+  expect run_on("check chart entries", chart, entries)
+    == CommandResult { stdout: "Lines that match the old report: 3 of 3\n" }
 }
 
-test "blank rows above the header count toward a message's line number" with scenarios {
-  with_examples(() => {
-    entries = ";;\n;;\naccount;debit;credit\n1;5,50;\n4;;cinco\n"
-    result = run_with("report tree entries", ",,,,,\n{cash_and_sales}", entries)
-    expect result.exit_code == 2 and result.stdout == ""
-    expect result.stderr.starts_with("totals: entries: credit: ")
-      and result.stderr.ends_with(", on line 5\n")
-  })
+test "blank rows above the header count toward a message's line number" {
+  entries = ";;\n;;\naccount;debit;credit\n1;5,50;\n4;;cinco\n"
+  result = run_on("report tree entries", ",,,,,\n{cash_and_sales}", entries)
+  expect result.exit_code == 2 and result.stdout == ""
+  expect result.stderr.starts_with("totals: entries: credit: ")
+    and result.stderr.ends_with(", on line 5\n")
 }
