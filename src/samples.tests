@@ -123,13 +123,9 @@ pub fn date(day: Day) -> Date {
 
 pub fn period(from: Day, to: Day) -> Period { Period { from: date(from), to: date(to) } }
 
-pub fn dated_entries(
-  postings: [DatedPosting],
-  numbering: Numbering,
-  unit: Money = 1,
-) -> List<DatedEntry> {
+pub fn dated_entries(postings: [DatedPosting], numbering: Numbering) -> List<DatedEntry> {
   postings.map(each => DatedEntry {
     date: date(each.day),
-    entry: entries([each.posting], numbering, unit)[0],
+    entry: entries([each.posting], numbering)[0],
   })
 }

@@ -4,7 +4,7 @@ import ./books { Entry, Money, Side }
 import ./differences { Move, Step }
 import ./tree { Account }
 
-pub data Model { accounts: [Account], entries: [Entry] }
+pub data Model { accounts: List<Account>, entries: List<Entry> }
 
 // The other line of an account's pair, if it's in one.
 pub fn Model.partner(self, account: Account) -> Account? {
