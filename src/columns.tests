@@ -1,5 +1,17 @@
 // Reads a printed table back as a person would, by which title each cell lines up with.
 
+// `figures` has each figure under its title, without its commas. A blank cell isn't in it.
+pub data TableRow {
+  number: Text = "",
+  indent: Int = 0,
+  name: Text = "",
+  figures: Map<Text, Text> = Map(),
+  note: Text = "",
+}
+
+// A zero balance stops two short of its title, where the others have a D or a C. It's read as this.
+pub const zero_balance = "0.00 _"
+
 // `start` and `end` count characters.
 data Cell { text: Text, start: Int, end: Int }
 
@@ -19,30 +31,46 @@ fn cells_of(line: Str) -> List<Cell> {
 }
 
 // The first two columns are aligned left, and the rest are figures, which are aligned right.
-fn label(cell: Cell, titles: [Cell]) -> Text {
-  if cell.start == 0 { return "Number={cell.text}" }
-  if titles[2..].first_where(title => title.end == cell.end) is some(title) {
-    return "{title.text}={cell.text.replace(",", "")}"
+fn row_of(line: Str, titles: [Cell]) -> TableRow {
+  var row = TableRow {}
+  for cell in cells_of(line) {
+    if cell.start == 0 {
+      row.number = cell.text
+    } else if titles[2..].first_where(title => title.end == cell.end) is some(title) {
+      row.figures[title.text] = cell.text.replace(",", "")
+    } else if titles[2..].first_where(title => title.end == cell.end + 2) is some(title) {
+      row.figures[title.text] = "{cell.text} _"
+    } else if cell.start > titles[titles.size - 1].end {
+      if row.note != "" { panic("a row has two notes: {line}") }
+      row.note = cell.text
+    } else {
+      if row.name != "" or not row.figures.is_empty() { panic("a cell is out of line: {line}") }
+      row.indent = cell.start - titles[1].start
+      row.name = cell.text
+    }
   }
 
-  // A zero balance stops two short of its title, where the others have a D or a C.
-  if titles[2..].first_where(title => title.end == cell.end + 2) is some(title) {
-    return "{title.text}={cell.text} _"
-  }
-
-  if cell.start > titles[titles.size - 1].end { return "Note={cell.text}" }
-  "Indent={cell.start - titles[1].start} Name={cell.text}"
+  row
 }
 
-// Returns the rows of the table that a text begins with, each as in
-// "Number=1 Indent=0 Name=Ativo Balance=1234.50".
-pub fn read(text: Str) -> List<Text> {
+// Returns the rows of the table that a text begins with.
+pub fn read(text: Str) -> List<TableRow> {
   lines = text.lines()
   titles = cells_of(lines[0])
   end = lines.find_where(line => line.is_empty()) else lines.size
-  lines[1..end].map(line => cells_of(line).map(cell => label(cell, titles)).join(" "))
+  lines[1..end].map(line => row_of(line, titles))
 }
 
 expect read(
   "No  Name      Old    New\n1     a b   1,000         x\n    año               -2\n\nrest\n"
-) == ["Number=1 Indent=2 Name=a b Old=1000 Note=x", "Indent=0 Name=año New=-2"]
+)
+  == [
+    TableRow {
+      number: "1",
+      indent: 2,
+      name: "a b",
+      figures: Map.of_pairs([("Old", "1000")]),
+      note: "x",
+    },
+    TableRow { name: "año", figures: Map.of_pairs([("New", "-2")]) },
+  ]

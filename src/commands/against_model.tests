@@ -2,7 +2,7 @@
 // the slow model.
 import server/scenarios { CommandResult }
 import ../books { Entry, Money, Turnover }
-import ../columns
+import ../columns { TableRow, zero_balance }
 import ../differences
 import ../helpers
 import ../main { run_on }
@@ -12,6 +12,8 @@ import ../slow { Model }
 import ../tree { Account, Tree }
 
 with scenarios
+
+// ## The books
 
 // Drawn amounts are small whole numbers. Times this, they have cents, and most need a comma.
 const unit: Money = 456.07
@@ -65,6 +67,12 @@ fn Books.model_of(self, is_chosen: fn(Day) -> Bool) -> Model {
   Model { accounts: @tree.accounts, entries: chosen.map(each => each.entry) }
 }
 
+fn net(entries: [Entry]) -> Money {
+  entries.sum(entry => entry.amount.debits - entry.amount.credits)
+}
+
+// ## What several commands print
+
 // Checks that a command warned just if the books don't balance, and returns the rest of its output.
 fn before_imbalance(result: CommandResult, model: Model) -> Text {
   expect result.stderr.contains("out of balance") == (model.imbalance() is not none)
@@ -74,46 +82,78 @@ fn before_imbalance(result: CommandResult, model: Model) -> Text {
   result.stdout.strip_suffix("{last}\n") else panic("the last line isn't ended")
 }
 
-fn turnover(entries: [Entry]) -> Text {
-  debits = entries.sum(entry => entry.amount.debits)
-  "Debits={debits} Credits={entries.sum(entry => entry.amount.credits)}"
+// The reason for a flag follows a colon. It's left out here, since tree.tests has those.
+fn read_table(text: Str) -> List<TableRow> {
+  columns.read(text).map(row => TableRow { ..row, note: row.note.cut(':').0 })
 }
 
-fn lines_from(model: Model, account: Account, depth: Int) -> List<Text> {
-  number = account.number
-  note: Text = if model.is_moved(account) {
-    " Note=changed sides" + (account.parent.map(parent => ", from {parent}") else "")
-  } else {
-    match account.kind {
-      :section => " Note={account.side.name}"
-      :offset => " Note=offset"
-      :line => ""
-    }
+fn turnover(entries: [Entry]) -> Map<Text, Text> {
+  Map.of_pairs([
+    ("Debits", entries.sum(entry => entry.amount.debits).text()),
+    ("Credits", entries.sum(entry => entry.amount.credits).text()),
+  ])
+}
+
+fn unplaced(model: Model) -> List<Text> {
+  model.numbers().filter(number => not model.has_place(number))
+}
+
+fn note_for(model: Model, account: Account) -> Text {
+  if model.is_moved(account) {
+    return "changed sides" + (account.parent.map(parent => ", from {parent}") else "")
   }
 
-  balance = model.balance(number) else panic("it's under a section")
-  figures = "{turnover(model.entries_in(number))} Balance={balance}"
-  own: List<Text> = ["Number={number} Indent={depth * 2} Name={account.name} {figures}{note}"]
-  own + model.shown_under(number).flat_map(child => lines_from(model, child, depth + 1))
+  match account.kind {
+    :section => account.side.name
+    :offset => "offset"
+    :line => ""
+  }
 }
 
-fn has_amount(row: Str) -> Bool {
-  row.words().any(word => {
-    (title, some(value)) = word.cut('=') else return false
-    title is "Opening" | "Debits" | "Credits" | "Moved" | "Closing" | "Balance" and value != "0.00"
-  })
+// A line and all that are under it, without their figures.
+fn lines_from(model: Model, account: Account, depth: Int) -> List<TableRow> {
+  note = note_for(model, account)
+  own: List<TableRow> = [
+    TableRow { number: account.number, indent: depth * 2, name: account.name, note },
+  ]
+  own + model.shown_under(account.number).flat_map(child => lines_from(model, child, depth + 1))
 }
 
-fn number_of(row: Str) -> Str { row.trim_prefix("Number=").cut(' ').0 }
+// The rows of a report or a trial balance. `figures_of` gives those of a line or a flag.
+fn expected_rows(
+  model: Model,
+  grand_total: Map<Text, Text>,
+  figures_of: fn(Str) -> Map<Text, Text>,
+) -> List<TableRow> {
+  var rows = model.sections().flat_map(section => lines_from(model, section, 0))
+  for number in unplaced(model) {
+    listed = model.accounts.first_where(account => account.number == number)
+    rows.push(TableRow { number, name: listed?.name else "", note: "NO PLACE" })
+  }
 
-// The model's rows that --hide-empty has to print, going by the amounts that each shows.
-fn not_empty(rows: [Text], model: Model) -> List<Text> {
-  used = rows.filter(row => has_amount(row))
+  for edit row in rows { row.figures = figures_of(row.number) }
+  rows + [TableRow { name: "Grand total", figures: grand_total }]
+}
+
+// The rows that --hide-empty has to print, going by the amounts that each shows.
+fn not_empty(rows: [TableRow], model: Model) -> List<TableRow> {
+  used = rows.filter(row => row.figures.any((_, text) => text != "0.00" and text != zero_balance))
   rows.filter(
-    row => row.contains("Grand total")
-      or row.contains("NO PLACE")
-      or used.any(other => model.counts_toward(number_of(other), number_of(row)))
+    row => row.name == "Grand total"
+      or row.note == "NO PLACE"
+      or used.any(other => model.counts_toward(other.number, row.number))
   )
+}
+
+// ## report
+
+fn report_figures(model: Model, number: Str) -> Map<Text, Text> {
+  var figures = turnover(model.entries_in(number))
+  if model.has_place(number) {
+    figures["Balance"] = (model.balance(number) else panic("it's under a section")).text()
+  }
+
+  figures
 }
 
 test "report prints each of the model's figures in its row and column" (
@@ -123,140 +163,46 @@ test "report prints each of the model's figures in its row and column" (
 ) {
   books = draw_books(each(samples.variants(rows)), postings, numbering)
   model = books.model()
-  var expected = model.sections().flat_map(section => lines_from(model, section, 0))
-  unplaced = model.numbers().filter(number => not model.has_place(number))
-  for number in unplaced {
-    listed = model.accounts.first_where(account => account.number == number)
-    name = listed.map(account => " Indent=0 Name={account.name}") else ""
-    expected.push("Number={number}{name} {turnover(model.entries_in(number))} Note=NO PLACE")
-  }
+  expected = expected_rows(model, turnover(model.entries), number => report_figures(model, number))
 
-  expected.push("Indent=0 Name=Grand total {turnover(model.entries)}")
   result = books.run("report tree entries")
-  output = before_imbalance(result, model)
-
-  // The reason for a flag follows a colon, and tree.tests has those.
-  expect columns.read(output).map(row => Text(row.cut(':').0)) == expected
-  expect result.exit_code == if unplaced.is_empty() and model.imbalance() is none { 0 } else { 1 }
+  expect read_table(before_imbalance(result, model)) == expected
+  is_clean = unplaced(model).is_empty() and model.imbalance() is none
+  expect result.exit_code == if is_clean { 0 } else { 1 }
 
   short = books.run("report --hide-empty tree entries")
-  expect columns.read(before_imbalance(short, model)).map(row => Text(row.cut(':').0))
-    == not_empty(expected, model)
+  expect read_table(before_imbalance(short, model)) == not_empty(expected, model)
   expect short.exit_code == result.exit_code and short.stderr == result.stderr
 }
 
-test "old prints each of the model's figures in its row" (
-  rows: Rows,
-  postings: List<DatedPosting>,
-  numbering: Numbering,
-) {
-  books = draw_books(rows, postings, numbering)
-  model = books.model()
-  result = books.run("old tree entries")
-  expect result.exit_code == 0
-  expect columns.read(result.stdout) == model.accounts.map(
-    each => "Number={each.number} Indent=0 Name={each.name} Balance={model.old_amount(each.number)}"
-  )
-}
-
-fn wording(cause: differences.Cause) -> Text {
-  match cause {
-    :account(number, :declared_here) => "{number} belongs here, by the tree"
-    :account(number, :declared_elsewhere) => "{number} only shares the prefix"
-    :account(number, :reversed_in) => "{number} came here by changing sides"
-    :account(number, :reversed_out) => "{number} left by changing sides"
-    :account(number, :unplaced) => "{number} has no place"
-    :shown_as(side) => "now shown on the {side.name} side"
-    :line_unplaced => "this line has no place"
-    :unexplained => panic("the model explains everything")
-  }
-}
-
-// Returns each line's row with its causes' rows, which may be printed in any order.
-fn grouped(rows: [Text]) -> List<List<Text>> {
-  var groups = List<List<Text>>()
-  for row in rows {
-    if row.starts_with("Number=") { groups.push([]) }
-    groups[groups.size - 1].push(row)
-  }
-
-  groups.map(group => group.sorted())
-}
-
-test "compare prints each of the model's differences in its row and column" (
-  rows: Rows,
-  postings: List<DatedPosting>,
-  numbering: Numbering,
-) {
-  books = draw_books(each(samples.variants(rows)), postings, numbering)
-  model = books.model()
-  differing =
-    model.accounts.filter(each => model.balance(each.number) != model.old_amount(each.number))
-  var expected = List<Text>()
-  for account in differing {
-    before = model.old_amount(account.number)
-    after = model.balance(account.number).map(amount => amount.text()) else "no place"
-    expected.push("Number={account.number} Indent=0 Name={account.name} Old={before} New={after}")
-    for step in model.steps(account.number, before) {
-      expected.push("Indent=2 Name={wording(step.cause)} Change={step.effect}")
-    }
-  }
-
-  result = books.run("compare tree entries")
-  output = before_imbalance(result, model)
-  printed = if output.starts_with("Number") { columns.read(output) } else { [] }
-  expect grouped(printed) == grouped(expected)
-
-  unplaced = model.numbers().filter(number => not model.has_place(number))
-  flagged = output.lines().filter_map(line => line.cut(':').0.strip_prefix("NO PLACE for "))
-  expect flagged.map(number => Text(number)) == unplaced
-
-  count = model.accounts.size
-  expect output.ends_with("old report: {count - differing.size} of {count}\n")
-  is_clean = differing.is_empty() and unplaced.is_empty() and model.imbalance() is none
-  expect result.exit_code == if is_clean { 0 } else { 1 }
-}
+// ## trial
 
 // The books before a period and up to its end, and the entries in it.
 data Stages { opening: Model, closing: Model, during: Model }
 
-fn net(entries: [Entry]) -> Money {
-  entries.sum(entry => entry.amount.debits - entry.amount.credits)
-}
-
 fn lettered(balance: Money) -> Text {
-  "{balance.abs()} {if balance > 0 { "D" } else if balance < 0 { "C" } else { "_" }}"
+  if balance == 0 { return zero_balance }
+  "{balance.abs()} {if balance > 0 { "D" } else { "C" }}"
 }
 
-fn trial_figures(opening: Money, during: [Entry], moved: Money, closing: Money) -> Text {
-  if_moved = if moved == 0 { "" } else { " Moved={lettered(moved)}" }
-  "Opening={lettered(opening)} {turnover(during)}{if_moved} Closing={lettered(closing)}"
+fn trial_figures(opening: Money, during: [Entry], moved: Money, closing: Money) -> Map<Text, Text> {
+  var figures = turnover(during)
+  figures["Opening"] = lettered(opening)
+  if moved != 0 { figures["Moved"] = lettered(moved) }
+  figures["Closing"] = lettered(closing)
+  figures
 }
 
-fn Stages.figures(self, line: Str) -> Text {
+fn Stages.figures(self, line: Str) -> Map<Text, Text> {
   opening = @opening.debits_less_credits(line)
   earlier = @opening.entries.filter(entry => @closing.counts_toward(entry.account, line))
   during = @during.entries.filter(entry => @closing.counts_toward(entry.account, line))
   trial_figures(opening, during, net(earlier) - opening, @closing.debits_less_credits(line))
 }
 
-// The closing report's rows, each with a trial balance's figures in place of its own.
-fn Stages.rows(self) -> List<Text> {
-  var rows = List<Text>()
-  for row in @closing.sections().flat_map(section => lines_from(@closing, section, 0)) {
-    number = number_of(row)
-    note = row.cut_text(" Note=").1.map(text => " Note={text}") else ""
-    rows.push("{row.cut_text(" Debits=").0} {@figures(number)}{note}")
-  }
-
-  for number in @closing.numbers().filter(number => not @closing.has_place(number)) {
-    listed = @closing.accounts.first_where(account => account.number == number)
-    name = listed.map(account => " Indent=0 Name={account.name}") else ""
-    rows.push("Number={number}{name} {@figures(number)} Note=NO PLACE")
-  }
-
+fn Stages.rows(self) -> List<TableRow> {
   total = trial_figures(net(@opening.entries), @during.entries, 0, net(@closing.entries))
-  rows + ["Indent=0 Name=Grand total {total}"]
+  expected_rows(@closing, total, number => @figures(number))
 }
 
 // The lines after the table, without the commas in their figures.
@@ -297,12 +243,12 @@ test "trial prints each of the model's figures in its row and column" (
   lines = result.stdout.lines()
   end = 1 + (lines.find_where(line => line.contains("Grand total")) else panic("it's printed"))
   expect lines[0] == "Trial balance from {samples.date(from)} to {samples.date(to)}"
-  expect columns.read(lines[1..end].join("\n")).map(row => Text(row.cut(':').0)) == stages.rows()
+  expect read_table(lines[1..end].join("\n")) == stages.rows()
   expect lines[end..].map(line => line.replace(",", ""))
     == stages.remarks(books.journal.size - stages.closing.entries.size)
   expect not result.stdout.contains(" \n")
 
-  is_flagged = stages.closing.numbers().any(number => not stages.closing.has_place(number))
+  is_flagged = not unplaced(stages.closing).is_empty()
   is_out = net(stages.opening.entries) != 0 or net(stages.during.entries) != 0
   expect result.stderr.contains("no place") == is_flagged
   expect result.stderr.contains("out of balance") == is_out
@@ -311,8 +257,89 @@ test "trial prints each of the model's figures in its row and column" (
   short = books.run("{command} --hide-empty")
   kept = short.stdout.lines()
   kept_end = kept.size - (lines.size - end)
-  expect columns.read(kept[1..kept_end].join("\n")).map(row => Text(row.cut(':').0))
-    == not_empty(stages.rows(), stages.closing)
+  expect read_table(kept[1..kept_end].join("\n")) == not_empty(stages.rows(), stages.closing)
   expect kept[0] == lines[0] and kept[kept_end..] == lines[end..]
   expect short.exit_code == result.exit_code and short.stderr == result.stderr
+}
+
+// ## old
+
+test "old prints each of the model's figures in its row" (
+  rows: Rows,
+  postings: List<DatedPosting>,
+  numbering: Numbering,
+) {
+  books = draw_books(rows, postings, numbering)
+  model = books.model()
+  result = books.run("old tree entries")
+  expect result.exit_code == 0
+  expect columns.read(result.stdout) == model.accounts.map(account => TableRow {
+    number: account.number,
+    name: account.name,
+    figures: Map.of_pairs([("Balance", model.old_amount(account.number).text())]),
+  })
+}
+
+// ## compare
+
+fn wording(cause: differences.Cause) -> Text {
+  match cause {
+    :account(number, :declared_here) => "{number} belongs here, by the tree"
+    :account(number, :declared_elsewhere) => "{number} only shares the prefix"
+    :account(number, :reversed_in) => "{number} came here by changing sides"
+    :account(number, :reversed_out) => "{number} left by changing sides"
+    :account(number, :unplaced) => "{number} has no place"
+    :shown_as(side) => "now shown on the {side.name} side"
+    :line_unplaced => "this line has no place"
+    :unexplained => panic("the model explains everything")
+  }
+}
+
+// A line's row, and then its causes' rows.
+fn difference_rows(model: Model, account: Account) -> List<TableRow> {
+  before = model.old_amount(account.number)
+  after = model.balance(account.number).map(amount => amount.text()) else "no place"
+  figures: Map<Text, Text> = Map.of_pairs([("Old", before.text()), ("New", after)])
+  own: List<TableRow> = [TableRow { number: account.number, name: account.name, figures }]
+  own + model.steps(account.number, before).map(step => TableRow {
+    indent: 2,
+    name: wording(step.cause),
+    figures: Map.of_pairs([("Change", step.effect.text())]),
+  })
+}
+
+// Returns each line's row with its causes' rows, which may be printed in any order.
+fn grouped(rows: [TableRow]) -> List<List<TableRow>> {
+  var groups = List<List<TableRow>>()
+  for row in rows {
+    if row.number != "" { groups.push([]) }
+    groups[groups.size - 1].push(row)
+  }
+
+  groups.map(group => group.sorted_by(row => row.name[..]))
+}
+
+test "compare prints each of the model's differences in its row and column" (
+  rows: Rows,
+  postings: List<DatedPosting>,
+  numbering: Numbering,
+) {
+  books = draw_books(each(samples.variants(rows)), postings, numbering)
+  model = books.model()
+  differing =
+    model.accounts.filter(each => model.balance(each.number) != model.old_amount(each.number))
+  expected = differing.flat_map(account => difference_rows(model, account))
+
+  result = books.run("compare tree entries")
+  output = before_imbalance(result, model)
+  printed = if output.starts_with("Number") { columns.read(output) } else { [] }
+  expect grouped(printed) == grouped(expected)
+
+  flagged = output.lines().filter_map(line => line.cut(':').0.strip_prefix("NO PLACE for "))
+  expect flagged.map(number => Text(number)) == unplaced(model)
+
+  count = model.accounts.size
+  expect output.ends_with("old report: {count - differing.size} of {count}\n")
+  is_clean = differing.is_empty() and unplaced(model).is_empty() and model.imbalance() is none
+  expect result.exit_code == if is_clean { 0 } else { 1 }
 }
