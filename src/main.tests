@@ -43,43 +43,6 @@ test "a file that can't be used is named, and nothing is printed" {
   })
 }
 
-test "report shows offsets, a line that changed sides and an account with no place" {
-  with_examples(() => {
-    result = run_command("report mexico/tree.csv mexico/entries.csv")
-    expect result.exit_code == 1
-    expect result.stderr == "totals: the report has no place for 1 account\n"
-    expect result.stdout == """
-      Number  Account                          Debits     Credits     Balance
-      100     Activo                       335,000.50    8,000.00  327,000.50  debit
-      102       Bancos                      95,000.50    3,000.00   92,000.50
-      102.10      Cuenta de inversión       95,000.50    3,000.00   92,000.50
-      150       Activo fijo                240,000.00    5,000.00  235,000.00
-      154         Equipo de transporte     240,000.00        0.00  240,000.00
-      171         Depreciación acumulada         0.00    5,000.00   -5,000.00  offset
-      200     Pasivo                       200,000.00  240,750.00   40,750.00  credit
-      202       Acreedores bancarios       200,000.00  240,750.00   40,750.00
-      102.1       Cuenta de cheques        200,000.00  240,750.00   40,750.00  changed sides, from 102
-      300     Capital contable                   0.00  200,000.00  200,000.00  credit
-      400     Ingresos                       3,000.00   95,000.50   92,000.50  credit
-      401       Ventas                           0.00   95,000.50   95,000.50
-      402       Devoluciones sobre ventas    3,000.00        0.00   -3,000.00  offset
-      600     Gastos                         5,000.00        0.00    5,000.00  debit
-      899                                      750.00        0.00              NO PLACE: it isn't in the tree
-              Grand total                  543,750.50  543,750.50
-
-      """
-  })
-}
-
-test "report succeeds once every account has a place" {
-  with_examples(() => {
-    tree = read_file("mexico/tree.csv") else panic("it's an example")
-    write_file("tree", tree + "899,Por aclarar,line,600,debit,\n")
-    result = run_command("report tree mexico/entries.csv")
-    expect result.exit_code == 0 and result.stderr == "" and result.stdout.contains("5,750.00")
-  })
-}
-
 test "derive prints a tree that report accepts" {
   with_examples(() => {
     tree = run_command("derive brazil/chart.csv").stdout
@@ -128,43 +91,6 @@ test "check traces an entry that the old function counts, though the chart lacks
     """
 }
 
-test "compare traces each difference in the Mexican report" {
-  with_examples(() => {
-    result = run_command("compare mexico/tree.csv mexico/entries.csv")
-    expect result.exit_code == 1 and result.stderr.ends_with("9 lines differ from the old report\n")
-    expect result.stdout == """
-      Number  Account, and why it differs                 Old         New       Change
-      100     Activo                                     0.00  327,000.50
-                102.10 belongs here, by the tree                             92,000.50
-                154 belongs here, by the tree                               240,000.00
-                171 belongs here, by the tree                                -5,000.00
-      102     Bancos                                51,250.50   92,000.50
-                102.1 left by changing sides                                 40,750.00
-      102.1   Cuenta de cheques                     51,250.50   40,750.00
-                now shown on the credit side                               -102,501.00
-                102.10 only shares the prefix                                92,000.50
-      150     Activo fijo                                0.00  235,000.00
-                154 belongs here, by the tree                               240,000.00
-                171 belongs here, by the tree                                -5,000.00
-      200     Pasivo                                     0.00   40,750.00
-                102.1 came here by changing sides                            40,750.00
-      202     Acreedores bancarios                       0.00   40,750.00
-                102.1 came here by changing sides                            40,750.00
-      400     Ingresos                                   0.00   92,000.50
-                401 belongs here, by the tree                                95,000.50
-                402 belongs here, by the tree                                -3,000.00
-      401     Ventas                               -95,000.50   95,000.50
-                now shown on the credit side                                190,001.00
-      402     Devoluciones sobre ventas              3,000.00   -3,000.00
-                now shown on the credit side                                 -6,000.00
-
-      NO PLACE for 899: it isn't in the tree
-      Lines that match the old report: 5 of 14
-
-      """
-  })
-}
-
 pub const out_of_balance = "totals: the books are out of balance\n"
 
 test "an export that lost its last row is out of balance" {
@@ -205,19 +131,8 @@ test "check warns of a single cent, and old doesn't warn" {
   }
 }
 
-test "an account with no place counts toward the imbalance, and each warning is given" {
-  with_examples(() => {
-    whole = read_file("mexico/entries.csv") else panic("it's an example")
-    write_file("entries", whole + ",,899,-7,\n")
-    result = run_command("compare mexico/tree.csv entries")
-    expect result.stdout.ends_with("5 of 14\nOUT OF BALANCE: credits exceed debits by 7.00\n")
-    expect result.stderr
-      == "totals: the report has no place for 1 account, and 9 lines differ from the old report, "
-        + "and the books are out of balance\n"
-  })
-}
-
-const iva_tree = """
+// 113 and 213 are a pair.
+pub const iva_tree = """
   number,name,kind,parent,side,when_reversed
   100,Activo,section,,debit,
   102,Bancos,line,100,debit,
@@ -228,144 +143,6 @@ const iva_tree = """
   213,IVA por pagar,line,210,credit,113
 
   """
-
-test "a pair with normal balances stays where it's declared" {
-  entries = "account,debit,credit\n102,100.00,\n113,60.00,\n213,,160.00\n"
-  result = run_on("report tree entries", iva_tree, entries)
-  expect result.exit_code == 0
-  expect result.stderr == ""
-  expect result.stdout == """
-    Number  Account                Debits  Credits  Balance
-    100     Activo                 160.00     0.00   160.00  debit
-    102       Bancos               100.00     0.00   100.00
-    110       Impuestos a favor     60.00     0.00    60.00
-    113         IVA a favor         60.00     0.00    60.00
-    200     Pasivo                   0.00   160.00   160.00  credit
-    210       Impuestos por pagar    0.00   160.00   160.00
-    213         IVA por pagar        0.00   160.00   160.00
-            Grand total            160.00   160.00
-
-    """
-}
-
-test "a line of a pair that has reversed stands beside the other" {
-  entries = "account,debit,credit\n102,200.00,\n113,60.00,\n113,,100.00\n213,,160.00\n"
-  result = run_on("report tree entries", iva_tree, entries)
-  expect result.exit_code == 0
-  expect result.stderr == ""
-  expect result.stdout == """
-    Number  Account                Debits  Credits  Balance
-    100     Activo                 200.00     0.00   200.00  debit
-    102       Bancos               200.00     0.00   200.00
-    110       Impuestos a favor      0.00     0.00     0.00
-    200     Pasivo                  60.00   260.00   200.00  credit
-    210       Impuestos por pagar   60.00   260.00   200.00
-    113         IVA a favor         60.00   100.00    40.00  changed sides, from 110
-    213         IVA por pagar        0.00   160.00   160.00
-            Grand total            260.00   260.00
-
-    """
-}
-
-test "the lines of a pair trade places if both have reversed" {
-  entries = "account,debit,credit\n102,15.00,\n113,,40.00\n213,25.00,\n"
-  result = run_on("report tree entries", iva_tree, entries)
-  expect result.exit_code == 0
-  expect result.stderr == ""
-  expect result.stdout == """
-    Number  Account                Debits  Credits  Balance
-    100     Activo                  40.00     0.00    40.00  debit
-    102       Bancos                15.00     0.00    15.00
-    110       Impuestos a favor     25.00     0.00    25.00
-    213         IVA por pagar       25.00     0.00    25.00  changed sides, from 210
-    200     Pasivo                   0.00    40.00    40.00  credit
-    210       Impuestos por pagar    0.00    40.00    40.00
-    113         IVA a favor          0.00    40.00    40.00  changed sides, from 110
-            Grand total             40.00    40.00
-
-    """
-}
-
-test "a pair with a missing parent is flagged, and so is a loop with a section" {
-  tree = """
-    number,name,kind,parent,side,when_reversed
-    100,Activo,section,,debit,
-    102,Bancos,line,100,debit,
-    113,IVA a favor,line,100,debit,213
-    120,Deudores,line,100,debit,300
-    200,Pasivo,section,,credit,
-    213,IVA por pagar,line,210,credit,113
-    300,Capital,section,,credit,120
-
-    """
-
-  entries = "account,debit,credit\n102,100.00,\n113,60.00,\n213,,160.00\n"
-  result = run_on("report tree entries", tree, entries)
-  expect result.exit_code == 1
-  expect result.stderr == "totals: the report has no place for 4 accounts\n"
-  expect result.stdout == """
-    Number  Account        Debits  Credits  Balance
-    100     Activo         100.00     0.00   100.00  debit
-    102       Bancos       100.00     0.00   100.00
-    200     Pasivo           0.00     0.00     0.00  credit
-    113     IVA a favor     60.00     0.00           NO PLACE: its when_reversed, 213, has no place
-    120     Deudores         0.00     0.00           NO PLACE: its when_reversed, 300, has no place
-    213     IVA por pagar    0.00   160.00           NO PLACE: its parent, 210, isn't in the tree
-    300     Capital          0.00     0.00           NO PLACE: its when_reversed, 120, has no place
-            Grand total    160.00   160.00
-
-    """
-}
-
-test "an imbalance comes after the grand total, and a pair's zero balance stays" {
-  entries = "account,debit,credit\n102,2500.00,\n213,,1250.50\n"
-  result = run_on("report tree entries", iva_tree, entries)
-  expect result.exit_code == 1
-  expect result.stderr == out_of_balance
-  expect result.stdout == """
-    Number  Account                  Debits   Credits   Balance
-    100     Activo                 2,500.00      0.00  2,500.00  debit
-    102       Bancos               2,500.00      0.00  2,500.00
-    110       Impuestos a favor        0.00      0.00      0.00
-    113         IVA a favor            0.00      0.00      0.00
-    200     Pasivo                     0.00  1,250.50  1,250.50  credit
-    210       Impuestos por pagar      0.00  1,250.50  1,250.50
-    213         IVA por pagar          0.00  1,250.50  1,250.50
-            Grand total            2,500.00  1,250.50
-    OUT OF BALANCE: debits exceed credits by 1,249.50
-
-    """
-}
-
-test "compare traces a pair like any change of side" {
-  entries = "account,debit,credit\n102,15.00,\n113,,40.00\n213,25.00,\n899,7.00,\n"
-  result = run_on("compare tree entries", iva_tree, entries)
-  expect result.exit_code == 1
-  expect result.stderr
-    == "totals: the report has no place for 1 account, and 6 lines differ from the old report, "
-      + "and the books are out of balance\n"
-  expect result.stdout == """
-    Number  Account, and why it differs           Old    New  Change
-    100     Activo                               0.00  40.00
-              102 belongs here, by the tree                    15.00
-              213 came here by changing sides                  25.00
-    110     Impuestos a favor                    0.00  25.00
-              213 came here by changing sides                  25.00
-    113     IVA a favor                        -40.00  40.00
-              now shown on the credit side                     80.00
-    200     Pasivo                               0.00  40.00
-              113 came here by changing sides                  40.00
-    210     Impuestos por pagar                  0.00  40.00
-              113 came here by changing sides                  40.00
-    213     IVA por pagar                      -25.00  25.00
-              now shown on the debit side                      50.00
-
-    NO PLACE for 899: it isn't in the tree
-    Lines that match the old report: 1 of 7
-    OUT OF BALANCE: debits exceed credits by 7.00
-
-    """
-}
 
 test "the largest amounts can be reported and traced" {
   with_examples(() => {
