@@ -425,6 +425,12 @@ test "the limit on a cell holds in the header, in a ragged row, and for spaces t
     and message.starts_with("line {line}: a stray quote")
 }
 
+test "the limit on a cell holds above the header, and comes before a missing column" {
+  text = each("\"\t\t\n\"\naccount\tdebit\tcredit\n", "account,\"debit,\ncredit\"\n", "\"\n\"\n")
+  expect read_entries(text) fails BadSheet { message }
+    and message.starts_with("line 1: a stray quote")
+}
+
 // A row of blank cells, which needn't be as wide as the header. With none, it's an empty line.
 data BlankRow { at: u8, cells: List<Padding>, is_quoted: Bool }
 

@@ -41,6 +41,39 @@ test "check traces an entry that the old function counts, though the chart lacks
     """
 }
 
+test "check flags each unlisted account, and traces the one that the old function counts" {
+  chart = """
+    number,name
+    1,Ativo
+    1.1,Caixa
+    3,Receitas
+
+    """
+
+  entries = """
+    account,debit,credit
+    1.1,20.00,
+    3.7,,25.00
+    9,5.00,
+
+    """
+
+  result = run_on("check chart entries", chart, entries)
+  expect result.exit_code == 1
+  expect result.stderr
+    == "totals: the report has no place for 2 accounts, and 1 line differs from the old report\n"
+  expect result.stdout == """
+    Number  Account, and why it differs    Old   New  Change
+    3       Receitas                     25.00  0.00
+              3.7 has no place                        -25.00
+
+    NO PLACE for 3.7: it isn't in the tree
+    NO PLACE for 9: it isn't in the tree
+    Lines that match the old report: 2 of 3
+
+    """
+}
+
 test "check warns of a single cent, and old doesn't warn" {
   chart = "number;name\n1;Ativo\n1.1;Caixa\n2;Passivo\n2.1;Fornecedores\n"
   entries = "account;debit;credit\n1.1;500,00;\n2.1;;500,01\n"

@@ -41,6 +41,52 @@ test "compare traces each difference in the Mexican report" {
   })
 }
 
+test "compare traces a line with no place, and an account that only shares a prefix" {
+  tree = """
+    number,name,kind,parent,side,when_reversed
+    1,Activo,section,,debit,
+    102,Bancos,line,1,debit,
+    102.1,Cheques,line,102,debit,2
+    102.10,Inversiones,line,102,debit,
+    180,Anticipos,line,999,debit,
+    2,Pasivo,section,,credit,
+
+    """
+
+  entries = """
+    account,debit,credit
+    102.1,,40.00
+    102.10,90.00,
+    180,5.00,
+    2,,55.00
+
+    """
+
+  result = run_on("compare tree entries", tree, entries)
+  expect result.exit_code == 1
+  expect result.stderr
+    == "totals: the report has no place for 1 account, and 5 lines differ from the old report\n"
+  expect result.stdout == """
+    Number  Account, and why it differs            Old       New   Change
+    1       Activo                               55.00     90.00
+              102.1 left by changing sides                          40.00
+              180 has no place                                      -5.00
+    102     Bancos                               50.00     90.00
+              102.1 left by changing sides                          40.00
+    102.1   Cheques                              50.00     40.00
+              now shown on the credit side                        -100.00
+              102.10 only shares the prefix                         90.00
+    180     Anticipos                             5.00  no place
+              this line has no place                                -5.00
+    2       Pasivo                               55.00     95.00
+              102.1 came here by changing sides                     40.00
+
+    NO PLACE for 180: its parent, 999, isn't in the tree
+    Lines that match the old report: 1 of 6
+
+    """
+}
+
 test "compare traces a pair like any change of side" {
   entries = "account,debit,credit\n102,15.00,\n113,,40.00\n213,25.00,\n899,7.00,\n"
   result = run_on("compare tree entries", iva_tree, entries)

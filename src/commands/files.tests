@@ -22,6 +22,61 @@ const cash_and_sales = """
 
   """
 
+test "each file has its own separator, line endings and order of columns" {
+  tree = "\u{feff}number|name|kind|parent|side|when_reversed\r\n"
+    + "1|Depósitos|section||debit|\r\n4|Ventas|section||credit|\r\n"
+  entries = "credit\tmemo\taccount\tdebit\tmemo\n"
+    + "\ta, b; c\t 1\u{a0}\t1234.5\t\n1300\t\t4\t\t\n-65.50\t\t4\t\t"
+  result = run_on("report tree entries", tree, entries)
+  expect result.exit_code == 0
+  expect result.stderr == ""
+  expect result.stdout == """
+    Number  Account        Debits   Credits   Balance
+    1       Depósitos    1,234.50      0.00  1,234.50  debit
+    4       Ventas           0.00  1,234.50  1,234.50  credit
+            Grand total  1,234.50  1,234.50
+
+    """
+}
+
+test "a missing column is named, with the line of the header" {
+  entries = "  \naccount|debit|memo\n1|5|\n"
+  expect run_on("report tree entries", cash_and_sales, entries) == CommandResult {
+    exit_code: 2,
+    stderr: "totals: entries: line 2: there's no column named credit\n",
+  }
+}
+
+test ".500 is an amount, but 0.500 is refused" {
+  entries = """
+    account,debit,credit
+    1,.500,
+    4,,0.500
+
+    """
+
+  expect run_on("report tree entries", cash_and_sales, entries) == CommandResult {
+    exit_code: 2,
+    stderr: "totals: entries: credit: can't have a thousands mark or three decimal places, on line 3\n",
+  }
+}
+
+test "a tree that contradicts itself is refused, with the account's line" {
+  tree = """
+    number,name,kind,parent,side,when_reversed
+    150,Activo fijo,section,,debit,
+
+    171,Depreciacion,line,150,credit,
+
+    """
+
+  entries = "date,account,debit,credit\n"
+  expect run_on("trial tree entries 2027-01-01 2027-01-31", tree, entries) == CommandResult {
+    exit_code: 2,
+    stderr: "totals: tree: line 4: 171 isn't on its parent's side, so its kind has to be offset\n",
+  }
+}
+
 const stray_quote =
   "a stray quote may have joined rows: a cell has a line break and a whole row's separators"
 
@@ -30,6 +85,14 @@ test "the rows between two stray quotes aren't taken for one cell" {
   entries = "account,debit,credit,memo\n1,100,,Venta\n{rows}"
   expect run_on("report tree entries", cash_and_sales, entries)
     == CommandResult { exit_code: 2, stderr: "totals: entries: line 3: {stray_quote}\n" }
+}
+
+// This is a known limit, which README.md gives.
+test "two stray quotes can be missed in a row that's shorter than the header" {
+  entries = "account,debit,credit,memo,ref\n4,,100,\"\n1,70,,\",b\n"
+  one_entry = "account,debit,credit\n4,,100\n"
+  expect run_on("report tree entries", cash_and_sales, entries)
+    == run_on("report tree entries", cash_and_sales, one_entry)
 }
 
 test "ditto marks in a chart don't cost it an account" {

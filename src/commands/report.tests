@@ -98,6 +98,45 @@ test "the lines of a pair trade places if both have reversed" {
     """
 }
 
+test "an overdraft goes along with the line that it reverses to, if that changes sides too" {
+  tree = """
+    number,name,kind,parent,side,when_reversed
+    100,Activo,section,,debit,
+    102,Bancos,line,100,debit,
+    102.1,Cheques,line,102,debit,205
+    107,Deudores,line,100,debit,205
+    200,Pasivo,section,,credit,
+    205,Acreedores,line,200,credit,107
+    300,Capital,section,,credit,
+
+    """
+
+  entries = """
+    account,debit,credit
+    102,50.00,
+    102.1,,100.00
+    205,500.00,
+    300,,450.00
+
+    """
+
+  result = run_on("report tree entries", tree, entries)
+  expect result.exit_code == 0
+  expect result.stderr == ""
+  expect result.stdout == """
+    Number  Account       Debits  Credits  Balance
+    100     Activo        550.00   100.00   450.00  debit
+    102       Bancos       50.00     0.00    50.00
+    107       Deudores      0.00     0.00     0.00
+    205       Acreedores  500.00   100.00   400.00  changed sides, from 200
+    102.1       Cheques     0.00   100.00  -100.00  changed sides, from 102
+    200     Pasivo          0.00     0.00     0.00  credit
+    300     Capital         0.00   450.00   450.00  credit
+            Grand total   550.00   550.00
+
+    """
+}
+
 test "a pair with a missing parent is flagged, and so is a loop with a section" {
   tree = """
     number,name,kind,parent,side,when_reversed
