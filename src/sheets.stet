@@ -76,90 +76,122 @@ fn Row.entry(self, edit room: Money) -> Entry {
   Entry { account, amount }
 }
 
-inline fn is_blank(cells: [Text]) -> Bool { cells.all(cell => unicode.trim(cell).is_empty()) }
+// A file whose header has been read, and none of the rows below it. The header is the first row
+// that isn't blank. Its names may repeat, which csv.named_reader doesn't allow.
+data Sheet {
+  reader: csv.Reader,
+  separator: csv.Separator,
+  names: List<Text> = [],
+  header_line: Int = 1,
 
-// Returns the names in a file's first row that isn't blank.
-fn header_of(text: Str, separator: csv.Separator) -> List<Text> {
-  var reader = csv.reader(text, separator)
-  while reader.next() {
-    if not is_blank(reader.row) { return reader.row.map(name => Text(unicode.trim(name))) }
-  }
-
-  []
+  // Those in or above the header, which can't be judged until its width is known.
+  multiline_cells: List<Cell> = [],
 }
 
-// Finds the separator that gives the header these columns. This goes by the header alone, since a
-// memo in a later row can be full of any separator.
-fn separator_for(text: Str, columns: [Text]) -> csv.Separator? {
-  candidates: [csv.Separator; 4] = [',', ';', '\t', '|']
-  for separator in candidates {
-    names = header_of(text, separator) catch _ { continue }
-    if columns.all(column => names.has(column)) { return separator }
+data Cell { line: Int, text: Text }
+
+const line_breaks = ascii_set("\r\n")
+
+inline fn has_line_break(cell: Str) -> Bool { cell.find_in(line_breaks) is not none }
+
+inline fn is_blank(cells: [Text]) -> Bool { cells.all(cell => unicode.trim(cell).is_empty()) }
+
+fn read_header(text: Str, separator: csv.Separator) -> Sheet {
+  var sheet = Sheet { reader: csv.reader(text, separator), separator }
+  while sheet.reader.next() {
+    for cell in sheet.reader.row {
+      if has_line_break(cell) {
+        sheet.multiline_cells.push(Cell { line: sheet.reader.line, text: cell })
+      }
+    }
+
+    if is_blank(sheet.reader.row) { continue }
+    sheet.names = sheet.reader.row.map(name => Text(unicode.trim(name)))
+    sheet.header_line = sheet.reader.line
+    break
+  }
+
+  sheet
+}
+
+// Tries each separator, for one that gives the header these columns. This goes by the header alone,
+// since a memo in a later row can be full of any separator.
+fn sheet_with(text: Str, columns: [Text]) -> Sheet? {
+  separators: [csv.Separator; 4] = [',', ';', '\t', '|']
+  for separator in separators {
+    sheet = read_header(text, separator) catch _ { continue }
+    if columns.all(column => sheet.names.has(column)) { return sheet }
   }
 
   none
 }
 
-const line_breaks = ascii_set("\r\n")
+// A file that lacks a column will be refused, but with the wrong separator the message would name a
+// column that's there. Finding the first column is better evidence than csv's guess, which a blank
+// row can mislead.
+fn sheet_to_refuse(text: Str, columns: [Text]) -> Sheet {
+  sheet_with(text, columns.first_items(1)) else read_header(text, csv.guess_separator(text))
+}
 
 // Two stray quotes in one column make a cell of all that lies between them, which is a line break
 // and at least a row's separators. A long memo can look the same, so it's refused too.
-inline fn refuse_joined_rows(reader: csv.Reader, separator: csv.Separator, width: Int) {
-  for cell in reader.row {
-    if cell.size < width or cell.find_in(line_breaks) is none { continue }
-    if cell.bytes.count(byte => byte == separator) >= width - 1 {
-      fail bad_line(
-        reader.line,
-        "a stray quote may have joined rows: a cell has a line break and a whole row's separators",
-      )
+inline fn Sheet.refuse_joined_rows(self, cell: Str, line: Int) {
+  width = @names.size
+  if cell.size < width or not has_line_break(cell) { return }
+  if cell.bytes.count(byte => byte == @separator) >= width - 1 {
+    fail bad_line(
+      line,
+      "a stray quote may have joined rows: a cell has a line break and a whole row's separators",
+    )
+  }
+}
+
+// The header has to have each of `columns` once.
+fn Sheet.check_header(self, columns: [Text]) {
+  for cell in @multiline_cells { @refuse_joined_rows(cell.text, cell.line) }
+  for column in columns {
+    count = @names.count(name => name == column)
+    if count == 0 {
+      fail bad_line(@header_line, "there's no column named {column}")
+    }
+
+    if count > 1 {
+      fail bad_line(@header_line, "more than one column is named {column}")
     }
   }
 }
 
 // Goes to the next row that isn't blank, and returns false if there's none.
-inline fn next_row(edit reader: csv.Reader, separator: csv.Separator, width: Int) -> Bool {
-  while reader.next() {
-    refuse_joined_rows(reader, separator, width)
-    if not is_blank(reader.row) { return true }
+inline fn Sheet.next_row(edit self) -> Bool {
+  while @reader.next() {
+    for cell in @reader.row { @refuse_joined_rows(cell, @reader.line) }
+    if is_blank(@reader.row) { continue }
+    if @reader.row.size != @names.size {
+      fail csv.ParseError { line: @reader.line, kind: :wrong_cell_count }
+    }
+
+    return true
   }
 
   false
 }
 
-// Passes each row that isn't blank to `handle`. The header has to have each of `columns` once. Its
-// other names may repeat, which csv.named_reader doesn't allow.
+inline fn Sheet.row(self) -> Row {
+  Row { line: @reader.line, names: @names, cells: @reader.row, separator: @separator }
+}
+
+// Passes each row that isn't blank to `handle`, if the file has these columns.
 fn each_row(text: Str, columns: [Text], handle: fn(Row) fails BadSheet) {
-  // The last two only choose how the file is refused. A blank row can mislead the guess, which
-  // would then have us miss a column that's there.
-  separator = separator_for(text, columns)
-    else separator_for(text, columns.first_items(1))
-    else csv.guess_separator(text)
-  var reader = csv.reader(text, separator)
   {
-    names = header_of(text, separator)
-    header_line = if next_row(edit reader, separator, names.size) { reader.line } else { 1 }
-    for column in columns {
-      count = names.count(name => name == column)
-      if count == 0 {
-        fail bad_line(header_line, "there's no column named {column}")
-      }
-
-      if count > 1 {
-        fail bad_line(header_line, "more than one column is named {column}")
-      }
-    }
-
-    while next_row(edit reader, separator, names.size) {
-      if reader.row.size != names.size {
-        fail csv.ParseError { line: reader.line, kind: :wrong_cell_count }
-      }
-
-      handle(Row { line: reader.line, names, cells: reader.row, separator })
-    }
+    var sheet = sheet_with(text, columns) else sheet_to_refuse(text, columns)
+    sheet.check_header(columns)
+    while sheet.next_row() { handle(sheet.row()) }
   } catch csv.ParseError(problem) {
     fail BadSheet { message: "{problem}" }
   }
 }
+
+fn has_columns(text: Str, columns: [Text]) -> Bool { sheet_with(text, columns) is not none }
 
 pub fn read_chart(text: Str) -> List<Listing> {
   var chart = List<Listing>(), numbers = Set<Text>()
@@ -175,7 +207,7 @@ pub fn read_chart(text: Str) -> List<Listing> {
 
 // `check` tests the tree that it derives, so its approval would say nothing of a declared one.
 pub fn read_chart_to_check(text: Str) -> List<Listing> {
-  if separator_for(text, csv.column_names<Account>()) is not none {
+  if has_columns(text, csv.column_names<Account>()) {
     fail BadSheet {
       message: "this is a tree, and check would ignore what it declares, so use compare",
     }
