@@ -36,8 +36,7 @@ fn Row.amount(self, column: Str) -> Money {
   cell = @text(column)
   if cell.is_empty() { return 0 }
 
-  // 1.500 is 1.50 in Mexico and 1500 in Brazil, and a file's separator doesn't settle which.
-  if cell.size > 4 and cell[cell.size - 4] is '.' | ',' {
+  if may_have_thousands_mark(cell) {
     fail @bad_cell(column, "can't have a thousands mark or three decimal places")
   }
 
@@ -47,6 +46,14 @@ fn Row.amount(self, column: Str) -> Money {
   is_plain = cell.bytes.all(byte => byte.is_digit() or byte == mark or byte is '+' | '-')
   if is_plain and read_money(cell) is some(amount) { return amount }
   fail @bad_cell(column, "must be a number such as 1234{Char(mark)}50, with no fraction of a cent")
+}
+
+// 1.500 is 1.50 in Mexico and 1500 in Brazil, and a file's separator doesn't settle which. But .500
+// is meant to pass, since a mark that begins the cell can only be a decimal one.
+fn may_have_thousands_mark(cell: Str) -> Bool {
+  mark_at = cell.size - ".000".size
+  has_text_before = mark_at > 0
+  has_text_before and cell[mark_at] is '.' | ','
 }
 
 // Takes either decimal mark. Every row comes through here, and `replace` would be much slower.
