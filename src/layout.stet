@@ -5,12 +5,47 @@ import ./books { Listing, Money, Turnover }
 import ./dates { Period }
 import ./differences { Cause, Difference, Move }
 import ./outline { Item }
-import ./report { Report }
+import ./report { Flag, Report }
 import ./rollup
 import ./tree { Account, Tree }
 import ./trial { Figures, Trial }
 
 fn figure(amount: Money) -> Text { amount.text().with_commas() }
+
+// The words on a row, which are the same in a report and a trial balance.
+data Label { number: Text = "", name: Text, note: Text = "" }
+
+const total_label = Label { name: "Grand total" }
+
+fn line_label(tree: Tree, report: Report, item: Item) -> Label {
+  account = tree.accounts[item.row]
+  has_moved = rollup.changes_sides(tree.shape.nodes[item.row], report.lines[item.row].total)
+  Label {
+    number: account.number,
+    name: "  ".repeat(item.depth) + account.name,
+    note: note_on(account, has_moved),
+  }
+}
+
+fn flag_label(flag: Flag) -> Label {
+  Label { number: flag.number, name: flag.name, note: "NO PLACE: {flag.reason}" }
+}
+
+fn note_on(account: Account, has_moved: Bool) -> Text {
+  if has_moved {
+    return if account.parent is some(parent) {
+      "changed sides, from {parent}"
+    } else {
+      "changed sides"
+    }
+  }
+
+  match account.kind {
+    :section => account.side.name
+    :line => ""
+    :offset => "offset"
+  }
+}
 
 pub fn old_report(chart: [Listing], amounts: [Money]) -> Text {
   require amounts.size == chart.size
@@ -23,7 +58,7 @@ pub fn old_report(chart: [Listing], amounts: [Money]) -> Text {
   unicode.format_table(rows, [:left, :left, :right])
 }
 
-pub fn new_report(tree: Tree, report: Report, hide_empty: Bool) -> Text {
+pub fn report_table(tree: Tree, report: Report, hide_empty: Bool) -> Text {
   proved require rollup.fits(tree.shape, report.lines)
 
   rows = report_rows(tree, report, hide_empty)
@@ -94,39 +129,19 @@ fn report_rows(tree: Tree, report: Report, hide_empty: Bool) -> List<List<Text>>
 
   var rows: List<List<Text>> = [["Number", "Account", "Debits", "Credits", "Balance"]]
   for item in report_items(tree, report, hide_empty) {
-    account = tree.accounts[item.row]
     total = report.lines[item.row].total
-    name = "  ".repeat(item.depth) + account.name
-    note = note_on(account, rollup.changes_sides(tree.shape.nodes[item.row], total))
-    rows.push(report_row(account.number, name, total, figure(item.balance), note))
+    rows.push(report_row(line_label(tree, report, item), total, figure(item.balance)))
   }
 
-  for flag in report.flags {
-    rows.push(report_row(flag.number, flag.name, flag.amount, "", "NO PLACE: {flag.reason}"))
-  }
+  for flag in report.flags { rows.push(report_row(flag_label(flag), flag.amount, "")) }
 
-  rows.push(report_row("", "Grand total", report.grand_total, "", ""))
+  rows.push(report_row(total_label, report.grand_total, ""))
   rows
 }
 
-fn report_row(number: Str, name: Str, total: Turnover, balance: Str, note: Str) -> List<Text> {
+fn report_row(take label: Label, total: Turnover, balance: Str) -> List<Text> {
+  Label { number, name, note } = take label
   [number, name, figure(total.debits), figure(total.credits), balance, note]
-}
-
-fn note_on(account: Account, has_moved: Bool) -> Text {
-  if has_moved {
-    return if account.parent is some(parent) {
-      "changed sides, from {parent}"
-    } else {
-      "changed sides"
-    }
-  }
-
-  match account.kind {
-    :section => account.side.name
-    :line => ""
-    :offset => "offset"
-  }
 }
 
 // Returns the line to print for books that don't balance, or none if they do.
@@ -250,22 +265,17 @@ fn trial_rows(tree: Tree, trial: Trial, hide_empty: Bool) -> List<List<Text>> {
     ["Number", "Account", "Opening", "Debits", "Credits", "Moved", "Closing"],
   ]
   for item in trial_items(tree, trial, hide_empty) {
-    account = tree.accounts[item.row]
-    total = trial.closing.lines[item.row].total
-    name = "  ".repeat(item.depth) + account.name
-    note = note_on(account, rollup.changes_sides(tree.shape.nodes[item.row], total))
-    rows.push(trial_row(account.number, name, trial.lines[item.row], note))
+    rows.push(trial_row(line_label(tree, trial.closing, item), trial.lines[item.row]))
   }
 
-  for at, flag in trial.closing.flags {
-    rows.push(trial_row(flag.number, flag.name, trial.flags[at], "NO PLACE: {flag.reason}"))
-  }
+  for at, flag in trial.closing.flags { rows.push(trial_row(flag_label(flag), trial.flags[at])) }
 
-  rows.push(trial_row("", "Grand total", trial.grand_total, ""))
+  rows.push(trial_row(total_label, trial.grand_total))
   rows
 }
 
-fn trial_row(number: Str, name: Str, figures: Figures, note: Str) -> List<Text> {
+fn trial_row(take label: Label, figures: Figures) -> List<Text> {
+  Label { number, name, note } = take label
   [
     number,
     name,

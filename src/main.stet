@@ -101,7 +101,7 @@ fn add_up(tree: Tree, entries: [Entry], view: View) -> Outcome {
 
   report = Report(tree, entries)
   Outcome {
-    output: layout.new_report(tree, report, view.hide_empty),
+    output: layout.report_table(tree, report, view.hide_empty),
     warnings: flag_warnings(report),
   }.with_imbalance(report)
 }
