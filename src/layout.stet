@@ -173,19 +173,8 @@ pub fn imbalance(grand_total: Turnover, when: Str = "") -> Text? {
 pub fn trial_balance(tree: Tree, trial: Trial, period: Period, hide_empty: Bool) -> Text {
   proved require trial.fits(tree)
 
-  grid = unicode.format_table(trial_rows(tree, trial, hide_empty), [
-    :left,
-    :left,
-    :right,
-    :right,
-    :right,
-    :right,
-    :right,
-  ])
-
-  // A zero Closing ends in spaces, which would end its line if there's no note.
   var text = "Trial balance from {period.from} to {period.to}\n"
-  for line in grid.lines() { text.add("{line.trim_end()}\n") }
+  add_trial_table(edit text, trial_rows(tree, trial, hide_empty))
   for row in trial.moved_rows() { text.add(move_line(tree, trial, row)) }
   if not trial.has_earlier_entries {
     text.add("No entries before the period, so every Opening is 0.00\n")
@@ -294,6 +283,13 @@ fn with_side(balance: Money) -> Text {
   if balance > 0 { return "{figure(balance)} D" }
   if balance < 0 { return "{figure(-balance)} C" }
   "0.00  "
+}
+
+// Lines up rows that have the balances above. A zero Closing with no note after it would leave its
+// spaces at the end of the line, so they're dropped once the columns are set.
+fn add_trial_table(edit text: Text, rows: [List<Text>]) {
+  grid = unicode.format_table(rows, [:left, :left, :right, :right, :right, :right, :right])
+  for line in grid.lines() { text.add("{line.trim_end()}\n") }
 }
 
 fn move_line(tree: Tree, trial: Trial, row: Size) -> Text {
