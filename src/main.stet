@@ -103,7 +103,7 @@ fn add_up(tree: Tree, entries: [Entry], view: View) -> Outcome {
   Outcome {
     output: layout.report_table(tree, report, view.hide_empty),
     warnings: flag_warnings(report),
-  }.with_imbalance(report)
+  }.with_imbalance(report.grand_total)
 }
 
 fn old_amounts(chart: [Listing], entries: [Entry], edit messages: Messages) -> List<Money> {
@@ -124,7 +124,9 @@ fn compare(tree: Tree, entries: [Entry], edit messages: Messages) -> Outcome {
     warnings.push("{found.size.with_noun("line differs", "lines differ")} from the old report")
   }
 
-  Outcome { output: layout.comparison(tree, report, found), warnings }.with_imbalance(report)
+  Outcome { output: layout.comparison(tree, report, found), warnings }.with_imbalance(
+    report.grand_total
+  )
 }
 
 spec fn is_total(total: Turnover, entries: [DatedEntry], period: Period, time: Time) -> Bool {
@@ -149,18 +151,19 @@ fn close_period(tree: Tree, entries: [DatedEntry], period: Period, view: View) -
   }
 
   trial = Trial(tree, entries, period)
-  before = layout.imbalance(trial.opening.grand_total, " before the period")
-  during = layout.imbalance(trial.grand_total.turnover, " in the period")
-  var warnings = flag_warnings(trial.closing)
-  if before is not none or during is not none { warnings.push("the books are out of balance") }
-
-  ending = (before else "") + (during else "")
-  Outcome { output: layout.trial_balance(tree, trial, period, view.hide_empty) + ending, warnings }
+  output = layout.trial_balance(tree, trial, period, view.hide_empty)
+  Outcome { output, warnings: flag_warnings(trial.closing) }
+    .with_imbalance(trial.opening.grand_total, " before the period")
+    .with_imbalance(trial.grand_total.turnover, " in the period")
 }
 
-fn Outcome.with_imbalance(take self, report: Report) -> Outcome {
-  line = layout.imbalance(report.grand_total) else return self
-  Outcome { output: @output + line, warnings: @warnings + ["the books are out of balance"] }
+// Ends the output with a line on a total that doesn't balance. Two such lines get one warning.
+fn Outcome.with_imbalance(take self, total: Turnover, when: Str = "") -> Outcome {
+  line = layout.imbalance(total, when) else return self
+  var outcome = self
+  outcome.output.add(line)
+  outcome.warnings.push_unique("the books are out of balance")
+  outcome
 }
 
 fn flag_warnings(report: Report) -> List<Text> {
