@@ -106,6 +106,9 @@ fn add_up(tree: Tree, entries: [Entry], view: View) -> Outcome {
   }.with_imbalance(report.grand_total)
 }
 
+// Asks the Python for the old report. This silences the runtime for the rest of the run, so that
+// the Python's death prints no stack trace. A later panic of ours then prints nothing either, and
+// only `messages` can reach standard error.
 fn old_amounts(chart: [Listing], entries: [Entry], edit messages: Messages) -> List<Money> {
   claim if succeeds { result.size == chart.size }
 

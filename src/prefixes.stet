@@ -1,5 +1,5 @@
-// What the old function assumes that a number reveals. legacy/subtotals.py is the authority, and
-// every comparison checks these two rules against it.
+// What the old function assumes that a number reveals. legacy/subtotals.py is the authority. A
+// comparison checks these two rules against it only on the lines that differ.
 import ./books { Entry, Listing, Money, Number, Side }
 import ./tree { Account, Tree, is_consistent }
 
