@@ -46,6 +46,11 @@ spec fn is_same_flag(before: Flag, after: Flag, renumber: fn(Text) -> Text) -> B
   after.number == renumber(before.number) and after.amount == before.amount
 }
 
+spec fn heading_of(tree: Tree, report: Report, row: Size) -> Text? {
+  above = try report.lines.get(row)?.under
+  Text((try tree.accounts.get(above)).number)
+}
+
 // **Renumbering accounts without changing the tree never changes an amount,** in whatever order the
 // tree's rows and the entries then come.
 pub proof fn keeps_amounts(
@@ -62,8 +67,20 @@ pub proof fn keeps_amounts(
       every moved, after in b.accounts {
         if after.number == renumber(before.number) {
           a.shape.has_place(row) == b.shape.has_place(moved)
+            and first.lines[row].own == second.lines[moved].own
             and first.lines[row].total == second.lines[moved].total
             and balance_of(a, first, row) == balance_of(b, second, moved)
+        }
+      }
+    }
+  }
+
+  // Each line stays under the same heading.
+  claim if Report(a, in_a) returns first and Report(b, in_b) returns second {
+    every row, before in a.accounts {
+      every moved, after in b.accounts {
+        if after.number == renumber(before.number) {
+          heading_of(b, second, moved) == heading_of(a, first, row).map(number => renumber(number))
         }
       }
     }
@@ -83,18 +100,77 @@ pub proof fn keeps_amounts(
     first.grand_total == second.grand_total
   }
 
-  pairing = pairing_of(a, b, renumber)
   shape_is_kept(a, b, renumber)
-  places_are_kept(a, b, pairing)
   entries_are_kept(in_a, in_b, renumber)
+  keeps_lines(a, in_a, b, in_b, pairing_of(a, b, renumber))
+  if Report(a, in_a) returns first and Report(b, in_b) returns second {
+    flags_are_known(a, in_a)
+    flags_are_kept(a, in_a, first.flags, b, in_b, second.flags, renumber)
+  }
+}
+
+// Row `at` of one list is row `to[at]` of the other, and `back` undoes that.
+spec data Pairing { to: List<Size>, back: List<Size> }
+
+spec fn Pairing.is_of(self, count: Int) -> Bool {
+  @to.size == count
+    and @back.size == count
+    and (every at in 0..count { @to[at] < count and @back[@to[at]] == at })
+    and (every at in 0..count { @back[at] < count and @to[@back[at]] == at })
+}
+
+// Whether two `parent` or `when_reversed` cells are both blank, name paired rows, or both name no
+// row.
+spec fn Pairing.keeps_cell(self, a: Tree, in_a: Text?, b: Tree, in_b: Text?) -> Bool {
+  @is_of(a.accounts.size)
+    and b.accounts.size == a.accounts.size
+    and (in_a is none) == (in_b is none)
+    and every row, to in @to {
+      (in_a == a.accounts[row].number) == (in_b == b.accounts[to].number)
+    }
+}
+
+// Whether paired rows differ only in their numbers and names.
+spec fn Pairing.keeps_tree(self, a: Tree, b: Tree) -> Bool {
+  @is_of(a.accounts.size)
+    and b.accounts.size == a.accounts.size
+    and every row, before in a.accounts {
+      after = b.accounts[@to[row]]
+      after.kind == before.kind
+        and after.side == before.side
+        and @keeps_cell(a, before.parent, b, after.parent)
+        and @keeps_cell(a, before.when_reversed, b, after.when_reversed)
+    }
+}
+
+// The part of that rule that's about lines. It goes by rows alone, so it holds even if numbers that
+// the tree doesn't list are merged or split, which would change the flags.
+proof fn keeps_lines(a: Tree, in_a: [Entry], b: Tree, in_b: [Entry], pairing: Pairing) {
+  require pairing.keeps_tree(a, b)
+  require every side: Side {
+    every row, to in pairing.to {
+      entered(in_a, a.accounts[row].number, side) == entered(in_b, b.accounts[to].number, side)
+    }
+  }
+
+  claim if Report(a, in_a) returns first and Report(b, in_b) returns second {
+    every row, to in pairing.to {
+      a.shape.has_place(row) == b.shape.has_place(to)
+        and first.lines[row].own == second.lines[to].own
+        and first.lines[row].total == second.lines[to].total
+        and first.lines[row].under.map(above => pairing.to[above]) == second.lines[to].under
+        and balance_of(a, first, row) == balance_of(b, second, to)
+    }
+  }
+
+  links_are_kept(a, b, pairing)
+  places_are_kept(a, b, pairing)
   if Report(a, in_a) returns first and Report(b, in_b) returns second {
     prove every row, to in pairing.to {
       first.lines[row].own.on(:debit) == second.lines[to].own.on(:debit)
         and first.lines[row].own.on(:credit) == second.lines[to].own.on(:credit)
     }
 
-    flags_are_known(a, in_a)
-    flags_are_kept(a, in_a, first.flags, b, in_b, second.flags, renumber)
     prove every row, to in pairing.to {
       first.lines[row].total == second.lines[to].total
         and balance_of(a, first, row) == balance_of(b, second, to)

@@ -2,20 +2,25 @@ import random
 import ./outline
 import ./samples { DatedPosting, Numbering, Posting, Rows }
 
-// Each account's figures, under its Id in place of its number, and sorted.
+// Each account's figures and heading, with Ids in place of numbers.
 fn figures(tree: Tree, entries: [Entry], numbering: Numbering) -> List<Text> {
   report = Report(tree, entries)
   var found: List<Text> = ["total {report.grand_total}"]
+  ids = tree.accounts.map(account => numbering.id(account.number))
+  for row, line in report.lines {
+    heading = line.under.map(above => "{ids[above]}") else "nothing"
+    found.push("{ids[row]} under {heading}: {line.own} {line.total}")
+  }
+
   for item in outline.items(tree, report) {
-    id = numbering.id(tree.accounts[item.row].number)
-    found.push("{id} at depth {item.depth}: {report.lines[item.row].total} {item.balance}")
+    found.push("{ids[item.row]} at depth {item.depth}: {item.balance}")
   }
 
   for flag in report.flags {
     found.push("{numbering.id(flag.number)} flagged: {flag.amount}")
   }
 
-  found.sorted()
+  found
 }
 
 test "renumbering changes no figure, in whatever order the files then come" (
@@ -26,11 +31,16 @@ test "renumbering changes no figure, in whatever order the files then come" (
   rows = each(samples.variants(drawn))
   other = each(Numbering.all)
   var accounts = copy samples.tree(rows, other).accounts, entries = samples.entries(postings, other)
+  expected =
+    figures(samples.tree(rows, :brazilian), samples.entries(postings, :brazilian), :brazilian)
+
+  // Until the files are sorted again, the lines and the flags keep their order too.
+  expect figures(Tree(accounts), entries, other) == expected
+
   var rng = random.new(seed)
   rng.shuffle(edit accounts)
   rng.shuffle(edit entries)
-  expect figures(Tree(accounts), entries, other)
-    == figures(samples.tree(rows, :brazilian), samples.entries(postings, :brazilian), :brazilian)
+  expect figures(Tree(accounts), entries, other).sorted() == expected.sorted()
 }
 
 fn trial_figures(tree: Tree, entries: [DatedEntry], numbering: Numbering) -> List<Text> {

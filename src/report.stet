@@ -1,7 +1,7 @@
 // Posts the entries to a tree, and finds what has no place in it.
 import ./books { Entry, Money, Side, Turnover }
 import ./rollup { Line }
-import ./tree { Account, Tree, is_pair, is_renumbered, is_same_link, renumbering_keeps_shape }
+import ./tree { Account, Tree, is_pair }
 
 // An account that has no place in the report.
 pub data Flag { number: Text, name: Text, amount: Turnover, reason: Text }
@@ -151,36 +151,6 @@ pub fn Report.new(tree: Tree, entries: [Entry]) -> Report {
   }
 
   Report { flags: flags_of(tree, posted), grand_total: grand_total(lines, posted.unlisted), lines }
-}
-
-// Renumbering that keeps the rows in their order leaves the very same lines. renumbering.stet has
-// the rule for any order.
-pub proof fn renumbering_keeps_amounts(a: Tree, in_a: [Entry], b: Tree, in_b: [Entry]) {
-  require is_renumbered(a.accounts, b.accounts) and in_a.size == in_b.size
-  require every at in 0..in_a.size {
-    in_a[at].amount == in_b[at].amount
-      and is_same_link(a.accounts, in_a[at].account, b.accounts, in_b[at].account)
-  }
-
-  claim if Report(a, in_a) returns first and Report(b, in_b) returns second {
-    first.lines == second.lines and first.grand_total == second.grand_total
-  }
-
-  renumbering_keeps_shape(a, b)
-  prove every side: Side {
-    every row in 0..a.accounts.size {
-      entered(in_a, a.accounts[row].number, side) == entered(in_b, b.accounts[row].number, side)
-    }
-  }
-
-  if Report(a, in_a) returns first and Report(b, in_b) returns second {
-    prove every row in 0..a.accounts.size {
-      first.lines[row].own.on(:debit) == second.lines[row].own.on(:debit)
-        and first.lines[row].own.on(:credit) == second.lines[row].own.on(:credit)
-    }
-
-    prove first.lines.map(line => line.own) == second.lines.map(line => line.own)
-  }
 }
 
 fn post(tree: Tree, entries: [Entry]) -> Posted {

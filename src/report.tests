@@ -1,5 +1,4 @@
 import ./helpers { credit, debit, tree_of }
-import ./samples
 
 test "accounts with no place are flagged, and count in the grand total" {
   tree = tree_of([
@@ -36,12 +35,4 @@ test "a line of a pair goes by its subtotal, with another account that has rever
 test "an empty tree flags every account that has entries" {
   report = Report(tree_of([]), [debit("1", 5)])
   expect report.flags.size == 1 and report.grand_total == Turnover { debits: 5 }
-}
-
-test "renumbering changes no amount" (rows: samples.Rows, postings: List<samples.Posting>) {
-  other = each(samples.Numbering.all)
-  first = Report(samples.tree(rows, :brazilian), samples.entries(postings, :brazilian))
-  second = Report(samples.tree(rows, other), samples.entries(postings, other))
-  expect first.lines == second.lines and first.grand_total == second.grand_total
-  expect first.flags.map(flag => flag.amount) == second.flags.map(flag => flag.amount)
 }

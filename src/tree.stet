@@ -108,30 +108,6 @@ pub fn Tree.find(self, number: Str) -> Size? {
   @rows.get(number)
 }
 
-// Whether two trees differ only in their numbers and names: each link names the same row in both.
-pub spec fn is_renumbered(a: [Account], b: [Account]) -> Bool {
-  a.size == b.size and every row in 0..a.size {
-    a[row].kind == b[row].kind
-      and a[row].side == b[row].side
-      and is_same_link(a, a[row].parent, b, b[row].parent)
-      and is_same_link(a, a[row].when_reversed, b, b[row].when_reversed)
-  }
-}
-
-pub spec fn is_same_link(a: [Account], in_a: Text?, b: [Account], in_b: Text?) -> Bool {
-  a.size == b.size
-    and (in_a is none) == (in_b is none)
-    and every row in 0..a.size { (in_a == a[row].number) == (in_b == b[row].number) }
-}
-
-pub proof fn renumbering_keeps_shape(a: Tree, b: Tree) {
-  require is_renumbered(a.accounts, b.accounts)
-
-  claim a.shape == b.shape
-
-  prove a.shape.nodes == b.shape.nodes
-}
-
 // All that the old function knows of these accounts.
 pub fn Tree.chart(self) -> List<Listing> {
   @accounts.map(account => Listing { number: account.number, name: account.name })

@@ -2,16 +2,6 @@
 // places, totals, sides and flags are the same for each pair.
 part of renumbering
 
-// Row `at` of one list is row `to[at]` of the other, and `back` undoes that.
-spec data Pairing { to: List<Size>, back: List<Size> }
-
-spec fn Pairing.is_of(self, count: Int) -> Bool {
-  @to.size == count
-    and @back.size == count
-    and (every at in 0..count { @to[at] < count and @back[@to[at]] == at })
-    and (every at in 0..count { @back[at] < count and @to[@back[at]] == at })
-}
-
 spec fn Pairing.keeps_link(self, before: Link, after: Link) -> Bool {
   if before is :row(row) { row < @to.size and after == :row(@to[row]) } else { after == before }
 }
@@ -156,6 +146,7 @@ spec fn pairing_of(a: Tree, b: Tree, renumber: fn(Text) -> Text) -> Pairing {
 proof fn shape_is_kept(a: Tree, b: Tree, renumber: fn(Text) -> Text) {
   require is_same_tree(a, b, renumber)
 
+  claim pairing_of(a, b, renumber).keeps_tree(a, b)
   claim pairing_of(a, b, renumber).keeps_shape(a.shape, b.shape)
   claim every row, before in a.accounts {
     every moved, after in b.accounts {
@@ -175,35 +166,50 @@ proof fn shape_is_kept(a: Tree, b: Tree, renumber: fn(Text) -> Text) {
   prove every row, to in pairing.to { pairing.back[to] == row }
   prove every row, back in pairing.back { pairing.to[back] == row }
   prove pairing.is_of(a.accounts.size)
+  prove pairing.keeps_tree(a, b)
+  links_are_kept(a, b, pairing)
+}
+
+proof fn links_are_kept(a: Tree, b: Tree, pairing: Pairing) {
+  require pairing.keeps_tree(a, b)
+
+  claim pairing.keeps_shape(a.shape, b.shape)
+
   prove every row, to in pairing.to {
     pairing.keeps_link(a.shape.nodes[row].parent, b.shape.nodes[to].parent)
+  } by {
+    parent_is_kept(a, b, pairing, row)
   }
 
   prove every row, to in pairing.to {
     pairing.keeps_link(a.shape.nodes[row].when_reversed, b.shape.nodes[to].when_reversed)
   } by {
-    reversal_is_kept(a, b, renumber, pairing, row)
+    reversal_is_kept(a, b, pairing, row)
+  }
+}
+
+proof fn parent_is_kept(a: Tree, b: Tree, pairing: Pairing, row: Size) {
+  require pairing.keeps_tree(a, b) and row < a.accounts.size
+
+  claim pairing.keeps_link(a.shape.nodes[row].parent, b.shape.nodes[pairing.to[row]].parent)
+
+  before = a.accounts[row]
+  after = b.accounts[pairing.to[row]]
+  if a.accounts.find_where(account => before.parent == account.number) is some(other) {
+    prove after.parent == b.accounts[pairing.to[other]].number
+  } else {
+    prove every at, account in b.accounts { after.parent != account.number } by {
+      prove pairing.to[pairing.back[at]] == at
+    }
   }
 }
 
 // Two lines are a pair in both trees or in neither. If they are, each reverses along the other's
 // parent link, which is kept.
-proof fn reversal_is_kept(
-  a: Tree,
-  b: Tree,
-  renumber: fn(Text) -> Text,
-  pairing: Pairing,
-  row: Size,
-) {
-  require every x: Text {
-    every y: Text { (renumber(x) == renumber(y)) == (x == y) }
-  }
-
-  require pairing.is_of(a.accounts.size) and b.accounts.size == a.accounts.size
-  require row < a.accounts.size
+proof fn reversal_is_kept(a: Tree, b: Tree, pairing: Pairing, row: Size) {
+  require pairing.keeps_tree(a, b) and row < a.accounts.size
   require every at, to in pairing.to {
-    becomes(a.accounts[at], b.accounts[to], renumber)
-      and pairing.keeps_link(a.shape.nodes[at].parent, b.shape.nodes[to].parent)
+    pairing.keeps_link(a.shape.nodes[at].parent, b.shape.nodes[to].parent)
   }
 
   claim pairing.keeps_link(
@@ -218,7 +224,7 @@ proof fn reversal_is_kept(
     prove is_pair(before, a.accounts[other]) == is_pair(after, b.accounts[pairing.to[other]])
   } else {
     prove every at, account in b.accounts { after.when_reversed != account.number } by {
-      prove becomes(a.accounts[pairing.back[at]], account, renumber)
+      prove pairing.to[pairing.back[at]] == at
     }
   }
 }
