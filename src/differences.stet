@@ -31,8 +31,11 @@ pub type Difference {
   // **The steps lead from the old amount to the new one, to the cent.**
   claim @before + @steps.sum(step => step.effect) == (@after else 0)
 
-// How a line's two sets of accounts differ. Both amounts are debits less credits.
-data Trail { by_prefix: Money = 0, moves: List<(Text, Move, Money)> = [] }
+// An account that has joined or left a line, and the debits less credits that the line gains by it.
+data MovedAccount { number: Text, move: Move, amount: Money }
+
+// How a line's two sets of accounts differ. `by_prefix` is the old set's debits less credits.
+data Trail { by_prefix: Money = 0, moves: List<MovedAccount> = [] }
 
 // Why an account counts toward a line in only one of the reports, or none if it's both or neither.
 spec fn move_of(tree: Tree, lines: [Line], number: Text, line: Int) -> Move? {
@@ -200,7 +203,7 @@ fn trace_line(
 
   prove steps.all_distinct(step => step.cause)
   prove every each in trail.moves {
-    shown is none or steps.any(step => step.cause == :account(each.0, each.1))
+    shown is none or steps.any(step => step.cause == :account(each.number, each.move))
   }
 
   rest = (after else 0) - before - steps.sum(step => step.effect)
@@ -223,23 +226,25 @@ fn steps_to(shown: Item?, old_side: Side, trail: Trail) -> List<Step> {
   }
 
   spec first = steps
-  for at, (number, move, amount) in trail.moves {
+  for at, moved in trail.moves {
     invariant steps.size == first.size + at and steps[..first.size] == first
     invariant every done in 0..at {
       each = trail.moves[done]
-      steps[first.size + done].cause == :account(each.0, each.1)
-        and steps[first.size + done].effect == if item.side is :debit { each.2 } else { -each.2 }
+      steps[first.size + done].cause == :account(each.number, each.move)
+        and steps[first.size + done].effect
+          == if item.side is :debit { each.amount } else { -each.amount }
     }
 
     invariant steps.sum(step => step.effect)
       == first.sum(step => step.effect)
         + if item.side is :debit {
-          trail.moves[..at].sum(each => each.2)
+          trail.moves[..at].sum(each => each.amount)
         } else {
-          -trail.moves[..at].sum(each => each.2)
+          -trail.moves[..at].sum(each => each.amount)
         }
 
-    steps.push(Step { cause: :account(number, move), effect: on_side(item.side, amount) })
+    effect = on_side(item.side, moved.amount)
+    steps.push(Step { cause: :account(moved.number, moved.move), effect })
   }
 
   steps
@@ -357,7 +362,7 @@ fn add_placed(
     found[at].by_prefix += net
     if new_rows.has(at) { continue }
     move: Move = if declared_rows.has(at) { :reversed_out } else { :declared_elsewhere }
-    found[at].moves.push((number, move, -net))
+    found[at].moves.push(MovedAccount { number, move, amount: -net })
   }
 
   for at in new_rows {
@@ -377,7 +382,7 @@ fn add_placed(
 
     if old_rows.has(at) { continue }
     move: Move = if declared_rows.has(at) { :declared_here } else { :reversed_in }
-    found[at].moves.push((number, move, net))
+    found[at].moves.push(MovedAccount { number, move, amount: net })
   }
 }
 
@@ -401,7 +406,7 @@ fn add_unplaced(edit found: List<Trail>, number: Str, net: Money, old_rows: Set<
     }
 
     found[at].by_prefix += net
-    found[at].moves.push((number, :unplaced, -net))
+    found[at].moves.push(MovedAccount { number, move: :unplaced, amount: -net })
   }
 }
 

@@ -8,6 +8,9 @@ import ./tree { Tree }
 // they're printed. That makes an offset negative.
 pub data Item { row: Size, depth: Size, side: Side, balance: Money }
 
+// A line whose heading, if it has one, has been printed, and which is still to come.
+data Pending { row: Size, depth: Size, side: Side }
+
 // The Balance that a row has to show.
 pub spec fn balance_of(tree: Tree, report: Report, row: Size) -> Money {
   line = report.lines.get(row) else return 0
@@ -49,7 +52,7 @@ pub fn items(tree: Tree, report: Report) -> List<Item> {
   }
 
   var children = List.filled(report.lines.size, List<Size>())
-  var waiting = List<(Size, Size, Side)>()  // This is a stack, so it's filled backward.
+  var waiting = List<Pending>()  // This is a stack, so it's filled backward.
   for row, line in reverse report.lines {
     invariant children.size == report.lines.size
     invariant every parent in 0..children.size {
@@ -66,29 +69,32 @@ pub fn items(tree: Tree, report: Report) -> List<Item> {
     }
 
     invariant every at in 0..children.size {
-      waiting.count(each => each.0 == at)
+      waiting.count(each => each.row == at)
         == Int(at >= row and tree.shape.has_place(at) and report.lines[at].under is none)
     }
 
     invariant every each in waiting {
-      tree.shape.has_place(each.0)
-        and report.lines[each.0].under is none
-        and each.1 == 0
-        and each.2 == tree.accounts[each.0].side
+      tree.shape.has_place(each.row)
+        and report.lines[each.row].under is none
+        and each.depth == 0
+        and each.side == tree.accounts[each.row].side
     }
 
     if line.under is some(parent) {
       children[parent].push(row)
     } else if tree.shape.has_place(row) {
-      waiting.push((row, 0, tree.accounts[row].side))
+      waiting.push(Pending { row, depth: 0, side: tree.accounts[row].side })
     }
   }
 
   var found = List<Item>()
-  while waiting.pop() is some((row, depth, side)) {
-    invariant every each in waiting { is_ready(tree, report, found, each.0, each.1, each.2) }
+  while waiting.pop() is some(Pending { row, depth, side }) {
+    invariant every each in waiting {
+      is_ready(tree, report, found, each.row, each.depth, each.side)
+    }
+
     invariant every at in 0..waiting.size {
-      every below in 0..at { waiting[below].1 <= waiting[at].1 }
+      every below in 0..at { waiting[below].depth <= waiting[at].depth }
     }
 
     invariant every at, item in found {
@@ -97,7 +103,7 @@ pub fn items(tree: Tree, report: Report) -> List<Item> {
     }
 
     invariant every at in 0..report.lines.size {
-      found.count(item => item.row == at) + waiting.count(each => each.0 == at)
+      found.count(item => item.row == at) + waiting.count(each => each.row == at)
         == times_due(tree, report, found, at)
     }
 
@@ -105,19 +111,19 @@ pub fn items(tree: Tree, report: Report) -> List<Item> {
     found.push(Item { row, depth, side, balance: report.lines[row].total.balance(side) })
     for done, child in children[row] {
       invariant every each in waiting {
-        is_ready(tree, report, found, each.0, each.1, each.2) and each.1 <= depth + 1
+        is_ready(tree, report, found, each.row, each.depth, each.side) and each.depth <= depth + 1
       }
 
       invariant every at in 0..waiting.size {
-        every below in 0..at { waiting[below].1 <= waiting[at].1 }
+        every below in 0..at { waiting[below].depth <= waiting[at].depth }
       }
 
       invariant every at in 0..report.lines.size {
-        waiting.count(each => each.0 == at)
-          == rest.count(each => each.0 == at) + children[row][..done].count_of(at)
+        waiting.count(each => each.row == at)
+          == rest.count(each => each.row == at) + children[row][..done].count_of(at)
       }
 
-      waiting.push((child, depth + 1, side))
+      waiting.push(Pending { row: child, depth: depth + 1, side })
     }
   }
 

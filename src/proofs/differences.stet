@@ -20,33 +20,33 @@ spec fn Trail.names(
   line: Int,
   numbers: [Text],
 ) -> Bool {
-  @moves.all_distinct(each => each.0)
+  @moves.all_distinct(each => each.number)
     and (every each in @moves {
-      numbers.has(each.0)
-        and move_of(tree, lines, each.0, line) == each.1
-        and each.2 == gain(each.1, net_of(entries, each.0))
+      numbers.has(each.number)
+        and move_of(tree, lines, each.number, line) == each.move
+        and each.amount == gain(each.move, net_of(entries, each.number))
     })
     and every number in numbers {
       net_of(entries, number) == 0
         or move_of(tree, lines, number, line) is none
-        or @moves.any(each => each.0 == number)
+        or @moves.any(each => each.number == number)
     }
 }
 
 spec fn Trail.is_of(self, tree: Tree, entries: [Entry], lines: [Line], line: Int) -> Bool {
   @by_prefix == net_by_prefix(tree, entries, line)
     and (if lines.get(line) is some(shown) and tree.shape.has_place(line) {
-      @by_prefix + @moves.sum(each => each.2) == shown.total.debits - shown.total.credits
+      @by_prefix + @moves.sum(each => each.amount) == shown.total.debits - shown.total.credits
     })
-    and @moves.all_distinct(each => each.0)
+    and @moves.all_distinct(each => each.number)
     and (every each in @moves {
-      move_of(tree, lines, each.0, line) == each.1
-        and each.2 == gain(each.1, net_of(entries, each.0))
+      move_of(tree, lines, each.number, line) == each.move
+        and each.amount == gain(each.move, net_of(entries, each.number))
     })
     and every entry in entries {
       net_of(entries, entry.account) == 0
         or move_of(tree, lines, entry.account, line) is none
-        or @moves.any(each => each.0 == entry.account)
+        or @moves.any(each => each.number == entry.account)
     }
 }
 
@@ -65,7 +65,7 @@ spec fn Trail.covers(
     0
   })
     and (if 0 <= line < lines.size and tree.shape.has_place(line) {
-      @by_prefix + @moves.sum(each => each.2)
+      @by_prefix + @moves.sum(each => each.amount)
         == followed.sum(number => if counts_toward(tree, lines, number, line) {
           net_of(entries, number)
         } else {
@@ -99,7 +99,7 @@ spec fn move_between(is_old: Bool, is_new: Bool, is_declared: Bool) -> Move? {
 // Whether a trail has an earlier one's moves, and then this move, if there is one.
 spec fn Trail.has_moved(self, earlier: Trail, number: Text, move: Move?, net: Money) -> Bool {
   some(made) = move else return @moves == earlier.moves
-  @moves == earlier.moves + [(number, made, gain(made, net))]
+  @moves == earlier.moves + [MovedAccount { number, move: made, amount: gain(made, net) }]
 }
 
 // Whether a trail is an earlier one, with one more number followed.
