@@ -35,7 +35,7 @@ pub type Difference {
 data MovedAccount { number: Text, move: Move, amount: Money }
 
 // How a line's two sets of accounts differ. `by_prefix` is the old set's debits less credits.
-data Trail { by_prefix: Money = 0, moves: List<MovedAccount> = [] }
+data Regrouping { by_prefix: Money = 0, moves: List<MovedAccount> = [] }
 
 // Why an account counts toward a line in only one of the reports, or none if it's both or neither.
 spec fn move_of(tree: Tree, lines: [Line], number: Text, line: Int) -> Move? {
@@ -146,13 +146,13 @@ pub fn find(
 
   shown = items_by_row(tree, report)
   var found = List<Difference>()
-  for row, trail in trails(tree, entries, report) {
+  for row, regrouping in regroupings(tree, entries, report) {
     invariant every difference in found {
       difference.row < row and difference.is_traced(tree, entries, report.lines)
     }
 
     if shown[row]?.balance == before[row] { continue }
-    found.push(trace_line(tree, entries, report, row, before[row], shown[row], trail))
+    found.push(trace_line(tree, entries, report, row, before[row], shown[row], regrouping))
   }
 
   found
@@ -184,16 +184,17 @@ fn trace_line(
   row: Size,
   before: Money,
   shown: Item?,
-  trail: Trail,
+  regrouping: Regrouping,
 ) -> Difference {
   proved require row < tree.accounts.size and report.lines.size == tree.accounts.size
-  proved require is_item(shown, tree, report, row) and trail.is_of(tree, entries, report.lines, row)
+  proved require is_item(shown, tree, report, row)
+    and regrouping.is_of(tree, entries, report.lines, row)
 
   claim result.row == row and result.before == before and result.after == shown?.balance
   claim result.is_traced(tree, entries, report.lines)
 
   after = shown?.balance
-  var steps = steps_to(shown, prefixes.side(tree.accounts[row].number), trail)
+  var steps = steps_to(shown, prefixes.side(tree.accounts[row].number), regrouping)
   proof old_amount_is_net(tree, entries, row)
   prove (after else 0) - steps.sum(step => step.effect)
     == prefixes.old_amount(tree.accounts[row].number, entries)
@@ -202,7 +203,7 @@ fn trace_line(
   }
 
   prove steps.all_distinct(step => step.cause)
-  prove every each in trail.moves {
+  prove every each in regrouping.moves {
     shown is none or steps.any(step => step.cause == :account(each.number, each.move))
   }
 
@@ -216,8 +217,8 @@ fn on_side(side: Side, debits_less_credits: Money) -> Money {
 }
 
 // These come from the books alone, and not from the old amount, so that they can disagree with it.
-fn steps_to(shown: Item?, old_side: Side, trail: Trail) -> List<Step> {
-  expected = on_side(old_side, trail.by_prefix)
+fn steps_to(shown: Item?, old_side: Side, regrouping: Regrouping) -> List<Step> {
+  expected = on_side(old_side, regrouping.by_prefix)
   item = shown else return [Step { cause: :line_unplaced, effect: -expected }]
 
   var steps = List<Step>()
@@ -226,10 +227,10 @@ fn steps_to(shown: Item?, old_side: Side, trail: Trail) -> List<Step> {
   }
 
   spec first = steps
-  for at, moved in trail.moves {
+  for at, moved in regrouping.moves {
     invariant steps.size == first.size + at and steps[..first.size] == first
     invariant every done in 0..at {
-      each = trail.moves[done]
+      each = regrouping.moves[done]
       steps[first.size + done].cause == :account(each.number, each.move)
         and steps[first.size + done].effect
           == if item.side is :debit { each.amount } else { -each.amount }
@@ -238,9 +239,9 @@ fn steps_to(shown: Item?, old_side: Side, trail: Trail) -> List<Step> {
     invariant steps.sum(step => step.effect)
       == first.sum(step => step.effect)
         + if item.side is :debit {
-          trail.moves[..at].sum(each => each.amount)
+          regrouping.moves[..at].sum(each => each.amount)
         } else {
-          -trail.moves[..at].sum(each => each.amount)
+          -regrouping.moves[..at].sum(each => each.amount)
         }
 
     effect = on_side(item.side, moved.amount)
@@ -250,19 +251,20 @@ fn steps_to(shown: Item?, old_side: Side, trail: Trail) -> List<Step> {
   steps
 }
 
-// Follows each account up through both reports, and returns a trail for each of the tree's rows.
-fn trails(tree: Tree, entries: ProofOnly<List<Entry>>, report: Report) -> List<Trail> {
+// Follows each account up through both reports, and returns a regrouping for each of the tree's
+// rows.
+fn regroupings(tree: Tree, entries: ProofOnly<List<Entry>>, report: Report) -> List<Regrouping> {
   proved require report.is_of(tree, entries)
 
   claim result.size == tree.accounts.size
-  claim every line, trail in result { trail.is_of(tree, entries, report.lines, line) }
+  claim every line, regrouping in result { regrouping.is_of(tree, entries, report.lines, line) }
 
   shown_under = report.lines.map(line => line.under)
   declared_under = tree.shape.nodes.map(node => node.parent.target())
-  var found = List.filled(tree.accounts.size, Trail {})
+  var found = List.filled(tree.accounts.size, Regrouping {})
   spec var followed = List<Text>()
   for row, account in tree.accounts {
-    invariant are_trails(found, tree, entries, report.lines, followed)
+    invariant are_regroupings(found, tree, entries, report.lines, followed)
     invariant every at, each in tree.accounts {
       followed.has(each.number) == (at < row and tree.shape.has_place(at))
     }
@@ -281,8 +283,8 @@ fn trails(tree: Tree, entries: ProofOnly<List<Entry>>, report: Report) -> List<T
     }
 
     prove tree.accounts.find_where(each => each.number == account.number) == row
-    prove every line, trail in found {
-      trail.adds(earlier[line], tree, entries, report.lines, line, account.number)
+    prove every line, regrouping in found {
+      regrouping.adds(earlier[line], tree, entries, report.lines, line, account.number)
     }
 
     proof follow_one_more(earlier, found, tree, entries, report.lines, followed, account.number)
@@ -291,7 +293,7 @@ fn trails(tree: Tree, entries: ProofOnly<List<Entry>>, report: Report) -> List<T
 
   spec placed = followed
   for at, flag in report.flags {
-    invariant are_trails(found, tree, entries, report.lines, followed)
+    invariant are_regroupings(found, tree, entries, report.lines, followed)
     invariant followed == placed + report.flags[..at].map(each => each.number)
 
     spec earlier = found
@@ -305,8 +307,8 @@ fn trails(tree: Tree, entries: ProofOnly<List<Entry>>, report: Report) -> List<T
       account.number != flag.number or not tree.shape.has_place(row)
     }
 
-    prove every line, trail in found {
-      trail.adds(earlier[line], tree, entries, report.lines, line, flag.number)
+    prove every line, regrouping in found {
+      regrouping.adds(earlier[line], tree, entries, report.lines, line, flag.number)
     }
 
     prove not followed.has(flag.number)
@@ -317,15 +319,15 @@ fn trails(tree: Tree, entries: ProofOnly<List<Entry>>, report: Report) -> List<T
   prove every flag in report.flags { followed.has(flag.number) }
   prove every account in tree.accounts { followed.has(account.number) }
   prove every entry in entries { followed.has(entry.account) }
-  prove every line, trail in found { trail.is_of(tree, entries, report.lines, line) } by {
-    followed_all(trail, tree, entries, report, line, followed)
+  prove every line, regrouping in found { regrouping.is_of(tree, entries, report.lines, line) } by {
+    followed_all(regrouping, tree, entries, report, line, followed)
   }
 
   found
 }
 
 fn add_placed(
-  edit found: List<Trail>,
+  edit found: List<Regrouping>,
   number: Str,
   net: Money,
   old_rows: Set<Size>,
@@ -333,9 +335,9 @@ fn add_placed(
   declared_rows: Set<Size>,
 ) {
   claim found.size == (old found).size
-  claim every at, trail in found {
-    trail.by_prefix == (old found)[at].by_prefix + (if old_rows.has(at) { net } else { 0 })
-      and trail.has_moved(
+  claim every at, regrouping in found {
+    regrouping.by_prefix == (old found)[at].by_prefix + (if old_rows.has(at) { net } else { 0 })
+      and regrouping.has_moved(
         (old found)[at],
         number,
         move_between(old_rows.has(at), new_rows.has(at), declared_rows.has(at)),
@@ -344,10 +346,10 @@ fn add_placed(
   }
 
   for at in old_rows {
-    invariant every line, trail in found {
+    invariant every line, regrouping in found {
       is_done = old_rows.has(line) and not _rest.has(line)
-      trail.by_prefix == (old found)[line].by_prefix + (if is_done { net } else { 0 })
-        and trail.has_moved(
+      regrouping.by_prefix == (old found)[line].by_prefix + (if is_done { net } else { 0 })
+        and regrouping.has_moved(
           (old found)[line],
           number,
           if is_done {
@@ -366,9 +368,10 @@ fn add_placed(
   }
 
   for at in new_rows {
-    invariant every line, trail in found {
-      trail.by_prefix == (old found)[line].by_prefix + (if old_rows.has(line) { net } else { 0 })
-        and trail.has_moved(
+    invariant every line, regrouping in found {
+      regrouping.by_prefix
+          == (old found)[line].by_prefix + (if old_rows.has(line) { net } else { 0 })
+        and regrouping.has_moved(
           (old found)[line],
           number,
           if old_rows.has(line) or not _rest.has(line) {
@@ -386,11 +389,11 @@ fn add_placed(
   }
 }
 
-fn add_unplaced(edit found: List<Trail>, number: Str, net: Money, old_rows: Set<Size>) {
+fn add_unplaced(edit found: List<Regrouping>, number: Str, net: Money, old_rows: Set<Size>) {
   claim found.size == (old found).size
-  claim every at, trail in found {
-    trail.by_prefix == (old found)[at].by_prefix + (if old_rows.has(at) { net } else { 0 })
-      and trail.has_moved(
+  claim every at, regrouping in found {
+    regrouping.by_prefix == (old found)[at].by_prefix + (if old_rows.has(at) { net } else { 0 })
+      and regrouping.has_moved(
         (old found)[at],
         number,
         if old_rows.has(at) { :unplaced } else { none },
@@ -399,10 +402,15 @@ fn add_unplaced(edit found: List<Trail>, number: Str, net: Money, old_rows: Set<
   }
 
   for at in old_rows {
-    invariant every line, trail in found {
+    invariant every line, regrouping in found {
       is_done = old_rows.has(line) and not _rest.has(line)
-      trail.by_prefix == (old found)[line].by_prefix + (if is_done { net } else { 0 })
-        and trail.has_moved((old found)[line], number, if is_done { :unplaced } else { none }, net)
+      regrouping.by_prefix == (old found)[line].by_prefix + (if is_done { net } else { 0 })
+        and regrouping.has_moved(
+          (old found)[line],
+          number,
+          if is_done { :unplaced } else { none },
+          net,
+        )
     }
 
     found[at].by_prefix += net

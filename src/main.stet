@@ -11,7 +11,7 @@ import ./prefixes
 import ./report { Report }
 import ./sheets
 import ./tree { Tree }
-import ./trial { Time, Trial, posted }
+import ./trial { Time, Trial, entered_at }
 
 // Adds up account totals by a declared tree, and compares them with the old prefix-based ones.
 // After report or trial, --hide-empty leaves out the rows whose amounts are all zero.
@@ -133,8 +133,8 @@ fn compare(tree: Tree, entries: [Entry], edit messages: Messages) -> Outcome {
 }
 
 spec fn is_total(total: Turnover, entries: [DatedEntry], period: Period, time: Time) -> Bool {
-  total.debits == posted(entries, period, time, :debit, _ => true)
-    and total.credits == posted(entries, period, time, :credit, _ => true)
+  total.debits == entered_at(entries, period, time, :debit, _ => true)
+    and total.credits == entered_at(entries, period, time, :credit, _ => true)
 }
 
 fn close_period(tree: Tree, entries: [DatedEntry], period: Period, view: View) -> Outcome {

@@ -10,7 +10,7 @@ import ./rollup { Line }
 import ./shape { Link, Shape }
 import ./subtotals { counts_toward, is_within }
 import ./tree { Account, Tree, is_pair }
-import ./trial { Figures, Time, Trial, entries_before, entries_up_to, posted }
+import ./trial { Figures, Time, Trial, entries_before, entries_up_to, entered_at }
 
 // Whether `after` is `before` with new numbers. Its name may have changed too.
 spec fn becomes(before: Account, after: Account, renumber: fn(Text) -> Text) -> Bool {

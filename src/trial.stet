@@ -39,7 +39,7 @@ pub spec fn time_of(date: Date, period: Period) -> Time {
 }
 
 // One side of the entries at one time, on the accounts that `holds` chooses.
-pub spec fn posted(
+pub spec fn entered_at(
   entries: [DatedEntry],
   period: Period,
   time: Time,
@@ -60,11 +60,11 @@ pub spec fn Figures.are_of(
   period: Period,
   holds: fn(Text) -> Bool,
 ) -> Bool {
-  @turnover.debits == posted(entries, period, :during, :debit, holds)
-    and @turnover.credits == posted(entries, period, :during, :credit, holds)
+  @turnover.debits == entered_at(entries, period, :during, :debit, holds)
+    and @turnover.credits == entered_at(entries, period, :during, :credit, holds)
     and @opening + @moved
-      == posted(entries, period, :before, :debit, holds)
-        - posted(entries, period, :before, :credit, holds)
+      == entered_at(entries, period, :before, :debit, holds)
+        - entered_at(entries, period, :before, :credit, holds)
 }
 
 spec fn Figures.add_up(self) -> Bool {
@@ -102,7 +102,7 @@ pub fn Trial.new(tree: Tree, entries: [DatedEntry], period: Period) -> Trial {
   // are counted as left out.
   claim result.grand_total.are_of(entries, period, _ => true) and result.grand_total.moved == 0
   claim every side: Side {
-    result.opening.grand_total.on(side) == posted(entries, period, :before, side, _ => true)
+    result.opening.grand_total.on(side) == entered_at(entries, period, :before, side, _ => true)
   }
 
   claim result.left_out == entries.count(each => time_of(each.date, period) is :after)

@@ -1,5 +1,5 @@
-// The steps of differences.stet's proofs. They show that a line's trail stays right as the accounts
-// are followed, one at a time.
+// The steps of differences.stet's proofs. They show that a line's regrouping stays right as the
+// accounts are followed, one at a time.
 part of differences
 
 // The debits less credits of the entries whose numbers start with a line's.
@@ -11,8 +11,8 @@ spec fn net_by_prefix(tree: Tree, entries: [Entry], line: Int) -> Money {
   })
 }
 
-// Whether a trail has a true move for each of these numbers that needs one, and no other.
-spec fn Trail.names(
+// Whether a regrouping has a true move for each of these numbers that needs one, and no other.
+spec fn Regrouping.names(
   self,
   tree: Tree,
   entries: [Entry],
@@ -33,7 +33,7 @@ spec fn Trail.names(
     }
 }
 
-spec fn Trail.is_of(self, tree: Tree, entries: [Entry], lines: [Line], line: Int) -> Bool {
+spec fn Regrouping.is_of(self, tree: Tree, entries: [Entry], lines: [Line], line: Int) -> Bool {
   @by_prefix == net_by_prefix(tree, entries, line)
     and (if lines.get(line) is some(shown) and tree.shape.has_place(line) {
       @by_prefix + @moves.sum(each => each.amount) == shown.total.debits - shown.total.credits
@@ -50,8 +50,8 @@ spec fn Trail.is_of(self, tree: Tree, entries: [Entry], lines: [Line], line: Int
     }
 }
 
-// Whether a trail is right, as far as these numbers go.
-spec fn Trail.covers(
+// Whether a regrouping is right, as far as these numbers go.
+spec fn Regrouping.covers(
   self,
   tree: Tree,
   entries: [Entry],
@@ -75,8 +75,8 @@ spec fn Trail.covers(
     and @names(tree, entries, lines, line, followed)
 }
 
-spec fn are_trails(
-  found: [Trail],
+spec fn are_regroupings(
+  found: [Regrouping],
   tree: Tree,
   entries: [Entry],
   lines: [Line],
@@ -84,7 +84,7 @@ spec fn are_trails(
 ) -> Bool {
   found.size == tree.accounts.size
     and followed.all_distinct(number => number)
-    and every line, trail in found { trail.covers(tree, entries, lines, line, followed) }
+    and every line, regrouping in found { regrouping.covers(tree, entries, lines, line, followed) }
 }
 
 spec fn move_between(is_old: Bool, is_new: Bool, is_declared: Bool) -> Move? {
@@ -96,16 +96,22 @@ spec fn move_between(is_old: Bool, is_new: Bool, is_declared: Bool) -> Move? {
   if is_declared { :declared_here } else { :reversed_in }
 }
 
-// Whether a trail has an earlier one's moves, and then this move, if there is one.
-spec fn Trail.has_moved(self, earlier: Trail, number: Text, move: Move?, net: Money) -> Bool {
+// Whether a regrouping has an earlier one's moves, and then this move, if there is one.
+spec fn Regrouping.has_moved(
+  self,
+  earlier: Regrouping,
+  number: Text,
+  move: Move?,
+  net: Money,
+) -> Bool {
   some(made) = move else return @moves == earlier.moves
   @moves == earlier.moves + [MovedAccount { number, move: made, amount: gain(made, net) }]
 }
 
-// Whether a trail is an earlier one, with one more number followed.
-spec fn Trail.adds(
+// Whether a regrouping is an earlier one, with one more number followed.
+spec fn Regrouping.adds(
   self,
-  earlier: Trail,
+  earlier: Regrouping,
   tree: Tree,
   entries: [Entry],
   lines: [Line],
@@ -123,33 +129,34 @@ spec fn Trail.adds(
 }
 
 proof fn follow_one_more(
-  earlier: [Trail],
-  found: [Trail],
+  earlier: [Regrouping],
+  found: [Regrouping],
   tree: Tree,
   entries: [Entry],
   lines: [Line],
   followed: [Text],
   number: Text,
 ) {
-  require rollup.fits(tree.shape, lines) and are_trails(earlier, tree, entries, lines, followed)
+  require rollup.fits(tree.shape, lines)
+    and are_regroupings(earlier, tree, entries, lines, followed)
   require found.size == earlier.size and not followed.has(number)
-  require every line, trail in found {
-    trail.adds(earlier[line], tree, entries, lines, line, number)
+  require every line, regrouping in found {
+    regrouping.adds(earlier[line], tree, entries, lines, line, number)
   }
 
-  claim are_trails(found, tree, entries, lines, followed + [number])
+  claim are_regroupings(found, tree, entries, lines, followed + [number])
 
-  prove every line, trail in found {
-    trail.covers(tree, entries, lines, line, followed + [number])
+  prove every line, regrouping in found {
+    regrouping.covers(tree, entries, lines, line, followed + [number])
   } by {
     prove earlier[line].covers(tree, entries, lines, line, followed)
-    prove trail.adds(earlier[line], tree, entries, lines, line, number)
-    prove trail.names(tree, entries, lines, line, followed + [number])
+    prove regrouping.adds(earlier[line], tree, entries, lines, line, number)
+    prove regrouping.names(tree, entries, lines, line, followed + [number])
   }
 }
 
 proof fn followed_all(
-  trail: Trail,
+  regrouping: Regrouping,
   tree: Tree,
   entries: [Entry],
   report: Report,
@@ -159,15 +166,15 @@ proof fn followed_all(
   require report.is_of(tree, entries) and line < tree.accounts.size
   require followed.all_distinct(number => number)
     and every entry in entries { followed.has(entry.account) }
-  require trail.covers(tree, entries, report.lines, line, followed)
+  require regrouping.covers(tree, entries, report.lines, line, followed)
 
-  claim trail.is_of(tree, entries, report.lines, line)
+  claim regrouping.is_of(tree, entries, report.lines, line)
 
   net_by_account(followed, entries, number => is_under_prefix(tree, number, line))
   net_by_account(followed, entries, number => counts_toward(tree, report.lines, number, line))
   subtotals.are_sums_of_entries(tree, entries, report, line, :debit)
   subtotals.are_sums_of_entries(tree, entries, report, line, :credit)
-  prove trail.by_prefix == net_by_prefix(tree, entries, line)
+  prove regrouping.by_prefix == net_by_prefix(tree, entries, line)
 }
 
 proof fn net_by_account(numbers: [Text], entries: [Entry], is_chosen: fn(Text) -> Bool) {

@@ -20,7 +20,7 @@ proof fn figures_are_kept(
 
   prove every when: Time {
     every side: Side {
-      posted(in_a, period, when, side, a_holds) == posted(in_b, period, when, side, b_holds)
+      entered_at(in_a, period, when, side, a_holds) == entered_at(in_b, period, when, side, b_holds)
     }
   } by {
     permutation_sum(

@@ -9,13 +9,13 @@ spec fn held(entries: [Entry], side: Side, holds: fn(Text) -> Bool) -> Money {
 proof fn split_by_date(entries: [DatedEntry], period: Period, holds: fn(Text) -> Bool) {
   claim every side: Side {
     held(entries_before(entries, period), side, holds)
-      == posted(entries, period, :before, side, holds)
+      == entered_at(entries, period, :before, side, holds)
   }
 
   claim every side: Side {
     held(entries_up_to(entries, period), side, holds)
-      == posted(entries, period, :before, side, holds)
-        + posted(entries, period, :during, side, holds)
+      == entered_at(entries, period, :before, side, holds)
+        + entered_at(entries, period, :during, side, holds)
   }
 }
 
@@ -123,8 +123,8 @@ proof fn sums_carry_over(entries: [DatedEntry], period: Period, following: Perio
   require every date: Date { (date <= period.to) == (date < following.from) }
 
   claim every side: Side {
-    posted(entries, following, :before, side, each => each == number)
-      == posted(entries, period, :before, side, each => each == number)
-        + posted(entries, period, :during, side, each => each == number)
+    entered_at(entries, following, :before, side, each => each == number)
+      == entered_at(entries, period, :before, side, each => each == number)
+        + entered_at(entries, period, :during, side, each => each == number)
   }
 }
