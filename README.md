@@ -138,7 +138,7 @@ are only tested:
 
 Except in the part on `--hide-empty`, "shown" means shown without that option.
 
-**The report** (src/tree.stet, report.stet, subtotals.stet, outline.stet and layout.stet):
+**The report** (src/tree.stet, report.stet, counting.stet, outline.stet and layout.stet):
 - A tree is refused exactly when it contradicts itself: it lists a number twice, gives a section a
   parent, has a kind that doesn't fit the parent's side, or has a `when_reversed` on the account's
   own side.

@@ -4,7 +4,7 @@ import ./outline { balance_of }
 import ./prefixes { derive, is_derived, old_amount }
 import ./report { Report }
 import ./rollup { Line }
-import ./subtotals { counts_toward, is_within }
+import ./counting { counts_toward, is_within }
 import ./tree { Tree }
 
 spec fn unlisted(entries: [Entry], chart: [Listing]) -> [Entry] {
@@ -41,8 +41,8 @@ pub proof fn gives_old_amounts(chart: [Listing], entries: [Entry]) {
       balance_of(tree, report, row) + old_amount(listing.number, unlisted(entries, chart))
         == old_amount(listing.number, entries)
     } by {
-      subtotals.are_sums_of_entries(tree, entries, report, row, :debit)
-      subtotals.are_sums_of_entries(tree, entries, report, row, :credit)
+      counting.subtotal_sums_entries(tree, entries, report, row, :debit)
+      counting.subtotal_sums_entries(tree, entries, report, row, :credit)
       keeps_its_side(tree, chart, report.lines, row)
       prove every below, account in tree.accounts {
         is_within(tree.shape, report.lines, below, row)

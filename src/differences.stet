@@ -7,7 +7,7 @@ import ./prefixes
 import ./report { Flag, Report, entered }
 import ./rollup { Line }
 import ./shape { Shape }
-import ./subtotals { counts_toward, is_within }
+import ./counting { counts_toward, is_within }
 import ./tree { Tree }
 
 // Why an account counts toward a line in only one of the two reports.

@@ -8,7 +8,7 @@ import ./outline { balance_of }
 import ./report { Flag, Report, entered }
 import ./rollup { Line }
 import ./shape { Link, Shape }
-import ./subtotals { counts_toward, is_within }
+import ./counting { counts_toward, is_within }
 import ./tree { Account, Tree, is_pair }
 import ./trial { Figures, Time, Trial, entries_before, entries_up_to, entered_at }
 

@@ -6,7 +6,7 @@ import ./books { DatedEntry, Entry, Money, Side, Turnover }
 import ./dates { Period }
 import ./report { Flag, Report, entered }
 import ./rollup
-import ./subtotals { counts_toward }
+import ./counting { counts_toward }
 import ./tree { Tree }
 
 // The amounts on one row. Each balance is its debits less its credits, whatever the section.
@@ -197,14 +197,14 @@ pub proof fn opens_at_zero(tree: Tree, entries: [DatedEntry], period: Period) {
   if Trial(tree, entries, period) returns found and not found.has_earlier_entries {
     prove entries_before(entries, period).is_empty()
     prove every row, line in found.lines { line.opening == 0 } by {
-      subtotals.are_sums_of_entries(
+      counting.subtotal_sums_entries(
         tree,
         entries_before(entries, period),
         found.opening,
         row,
         :debit,
       )
-      subtotals.are_sums_of_entries(
+      counting.subtotal_sums_entries(
         tree,
         entries_before(entries, period),
         found.opening,

@@ -172,8 +172,8 @@ proof fn followed_all(
 
   net_by_account(followed, entries, number => is_under_prefix(tree, number, line))
   net_by_account(followed, entries, number => counts_toward(tree, report.lines, number, line))
-  subtotals.are_sums_of_entries(tree, entries, report, line, :debit)
-  subtotals.are_sums_of_entries(tree, entries, report, line, :credit)
+  counting.subtotal_sums_entries(tree, entries, report, line, :debit)
+  counting.subtotal_sums_entries(tree, entries, report, line, :credit)
   prove regrouping.by_prefix == net_by_prefix(tree, entries, line)
 }
 
@@ -188,8 +188,8 @@ proof fn net_by_account(numbers: [Text], entries: [Entry], is_chosen: fn(Text) -
       0
     })
 
-  subtotals.sum_by_account(numbers, entries, :debit, is_chosen)
-  subtotals.sum_by_account(numbers, entries, :credit, is_chosen)
+  counting.sum_by_account(numbers, entries, :debit, is_chosen)
+  counting.sum_by_account(numbers, entries, :credit, is_chosen)
   prove numbers.sum(number => if is_chosen(number) { net_of(entries, number) } else { 0 })
     == numbers.sum(number => if is_chosen(number) { entered(entries, number, :debit) } else { 0 })
       - numbers.sum(number => if is_chosen(number) { entered(entries, number, :credit) } else { 0 })

@@ -50,7 +50,7 @@ proof fn line_is_right(
       number => counts_toward(tree, closing.lines, number, row),
     )
   } by {
-    subtotals.hold_their_entries(tree, entries_before(entries, period), earlier, row, side)
+    counting.line_holds_its_entries(tree, entries_before(entries, period), earlier, row, side)
   }
 
   prove every side: Side {
@@ -60,7 +60,7 @@ proof fn line_is_right(
       number => counts_toward(tree, closing.lines, number, row),
     )
   } by {
-    subtotals.are_sums_of_entries(tree, entries_up_to(entries, period), closing, row, side)
+    counting.subtotal_sums_entries(tree, entries_up_to(entries, period), closing, row, side)
   }
 }
 

@@ -1,4 +1,4 @@
-// Proves what each subtotal is made of, in terms of the entries alone.
+// Proves which entries count toward each subtotal. Nothing here runs.
 import ./books { Entry, Money, Side, Turnover }
 import ./report { Report, entered }
 import ./rollup { Line }
@@ -16,7 +16,7 @@ pub spec fn counts_toward(tree: Tree, lines: [Line], number: Text, top: Int) -> 
 }
 
 // **An entry counts once in its own line and in each line above that, and in no other.**
-pub proof fn are_sums_of_entries(
+pub proof fn subtotal_sums_entries(
   tree: Tree,
   entries: [Entry],
   report: Report,
@@ -32,11 +32,11 @@ pub proof fn are_sums_of_entries(
       0
     })
 
-  hold_their_entries(tree, entries, report.lines, top, side)
+  line_holds_its_entries(tree, entries, report.lines, top, side)
 }
 
 // The same, wherever the lines stand, and not just where these entries would put them.
-pub proof fn hold_their_entries(
+pub proof fn line_holds_its_entries(
   tree: Tree,
   entries: [Entry],
   lines: [Line],
@@ -55,7 +55,7 @@ pub proof fn hold_their_entries(
       0
     })
 
-  are_sums_of_rows(tree.shape, lines, top, side)
+  subtotal_sums_rows(tree.shape, lines, top, side)
   numbers = tree.accounts.map(account => Text(account.number))
   sum_by_account(numbers, entries, side, number => counts_toward(tree, lines, number, top))
   prove every row, number in numbers {
@@ -80,7 +80,7 @@ spec fn total_at(lines: [Line], row: Int, side: Side) -> Money {
 }
 
 // Add up the equation for each subtotal within `top`. Every one but its own is on both sides.
-proof fn are_sums_of_rows(shape: Shape, lines: [Line], top: Size, side: Side) {
+proof fn subtotal_sums_rows(shape: Shape, lines: [Line], top: Size, side: Side) {
   require rollup.fits(shape, lines) and rollup.adds_up(lines, side) and top < lines.size
 
   claim lines[top].total.on(side)
