@@ -105,7 +105,11 @@ spec fn Regrouping.has_moved(
   net: Money,
 ) -> Bool {
   some(made) = move else return @moves == earlier.moves
-  @moves == earlier.moves + [MovedAccount { number, move: made, amount: gain(made, net) }]
+  last = @moves.last() else return false
+  @moves == earlier.moves + [last]
+    and last.number == number
+    and last.move == made
+    and last.amount == gain(made, net)
 }
 
 // Whether a regrouping is an earlier one, with one more number followed.
