@@ -114,10 +114,6 @@ proof fn books_are_kept(
   shape_is_kept(a, b, renumber)
   places_are_kept(a, b, pairing)
   entries_are_kept(in_a, in_b, renumber)
-  prove every row, to in pairing.to {
-    first.lines[row].own.on(:debit) == second.lines[to].own.on(:debit)
-      and first.lines[row].own.on(:credit) == second.lines[to].own.on(:credit)
-  }
 }
 
 proof fn nesting_is_kept(

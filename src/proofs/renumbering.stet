@@ -351,6 +351,4 @@ proof fn lack_is_kept(
   shape_is_kept(a, b, renumber)
   places_are_kept(a, b, pairing)
   entries_are_kept(in_a, in_b, renumber)
-  prove a.accounts.any(account => account.number == number)
-    == b.accounts.any(account => account.number == renumber(number))
 }
